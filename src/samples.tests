@@ -1,6 +1,8 @@
 // Short ways to write the values that tests need.
 import ./clock { Minute, Period }
+import ./closures { Announcement }
 import ./places { Area, District }
+import ./staff { Employee }
 
 // A time on the day of the storm, such as "09:00".
 pub fn at(time: Str) -> Minute { Minute.read("2027-08-10 {time}") else panic("not a time") }
@@ -11,3 +13,19 @@ pub fn hours(text: Str) -> Period { Period { from: at(text[..5]), to: at(text[6.
 pub fn district(text: Str) -> District { District.read(text) else panic("not a district") }
 
 pub fn area(text: Str) -> Area { Area.read(text) else panic("not an area") }
+
+// An announcement that's made as its hours begin.
+pub fn notice(id: Str, closed_area: Str, closed_hours: Str) -> Announcement {
+  period = hours(closed_hours)
+  Announcement { id, announced: period.from, areas: [area(closed_area)], hours: period }
+}
+
+// She lives in Keelung, and travels through New Taipei to an office in Taipei.
+pub fn mei() -> Employee {
+  Employee {
+    id: "mei",
+    home: district("Keelung/Qidu"),
+    office: district("Taipei/Xinyi"),
+    route: [district("New Taipei/Xizhi"), district("Taipei/Nangang")],
+  }
+}
