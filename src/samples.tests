@@ -2,7 +2,8 @@
 import ./clock { Minute, Period }
 import ./closures { Announcement }
 import ./places { Area, District }
-import ./staff { Employee }
+import ./policy { Policy }
+import ./staff { Employee, Site, Work }
 
 // A time on the day of the storm, such as "09:00".
 pub fn at(time: Str) -> Minute { Minute.read("2027-08-10 {time}") else panic("not a time") }
@@ -27,5 +28,12 @@ pub fn mei() -> Employee {
     home: district("Keelung/Qidu"),
     office: district("Taipei/Xinyi"),
     route: [district("New Taipei/Xizhi"), district("Taipei/Nangang")],
+    worked: [],
   }
+}
+
+pub fn work(worked_hours: Str, site: Site) -> Work { Work { hours: hours(worked_hours), site } }
+
+pub fn usual_policy() -> Policy {
+  Policy { storm_rate: 2, excused_rate: 1, remote_work: :ordinary }
 }

@@ -1,4 +1,5 @@
 // What the firm knows about each employee.
+import ./clock { Period }
 import ./places { District }
 
 pub type Id = Text where not it.is_blank(), "can't be blank"
@@ -10,4 +11,10 @@ pub data Employee {
   // The districts that they pass through between the two. It has no default, since leaving it out
   // by mistake could make them absent.
   route: List<District>,
+  worked: List<Work>,
 }
+
+// Time that an employee really worked, as the clock recorded it.
+pub data Work { hours: Period, site: Site }
+
+pub type Site = office | remote
