@@ -44,3 +44,8 @@ pub fn Period.minutes(self) -> Int { Int(@to) - Int(@from) }
 pub fn Period.has(self, minute: Minute) -> Bool { @from <= minute < @to }
 
 pub fn Period.overlaps(self, other: Period) -> Bool { @from < other.to and other.from < @to }
+
+// Returns the period's first start or end that's later than `after`, or `limit` if that's sooner.
+pub fn Period.next_edge(self, after: Minute, limit: Minute) -> Minute {
+  if after < @from { min(@from, limit) } else if after < @to { min(@to, limit) } else { limit }
+}

@@ -9,12 +9,25 @@ pub type Kind = ordinary | storm | excused | absent
 // `announcement` is there whenever a closure is in force, even if it made no difference to the pay.
 pub data Ruling { kind: Kind, rate: Rate, announcement: Id? }
 
+// A ruling cites a closure that's in force at that minute, if there is one, and only then can it
+// excuse someone or pay extra. It's never absence then.
+pub spec fn Ruling.suits(self, minute: Minute, closures: [Closure]) -> Bool {
+  if @announcement is some(id) {
+    @kind is not :absent
+      and any closure in closures { closure.announcement == id and closure.hours.has(minute) }
+  } else {
+    @kind is not (:storm | :excused) and every closure in closures { not closure.hours.has(minute) }
+  }
+}
+
 pub fn ruling_at(
   minute: Minute,
   employee: Employee,
   closures: [Closure],
   policy: Policy,
 ) -> Ruling {
+  claim result.suits(minute, closures)
+
   announcement = closures.first_where(closure => closure.hours.has(minute))?.announcement
 
   if employee.worked.first_where(work => work.hours.has(minute)) is some(work) {
@@ -40,4 +53,10 @@ fn earns_storm_rate(site: Site, closure: Closure, policy: Policy) -> Bool {
     :storm_if_home_closed => closure.places.has(:home)
     :storm => true
   }
+}
+
+// Two minutes are alike if they're in the same closures and the same work.
+pub spec fn is_alike(a: Minute, b: Minute, employee: Employee, closures: [Closure]) -> Bool {
+  every closure in closures { closure.hours.has(a) == closure.hours.has(b) }
+    and every work in employee.worked { work.hours.has(a) == work.hours.has(b) }
 }

@@ -28,6 +28,7 @@ pub fn mei() -> Employee {
     home: district("Keelung/Qidu"),
     office: district("Taipei/Xinyi"),
     route: [district("New Taipei/Xizhi"), district("Taipei/Nangang")],
+    shifts: [hours("09:00-18:00")],
     worked: [],
   }
 }

@@ -11,6 +11,7 @@ pub data Employee {
   // The districts that they pass through between the two. It has no default, since leaving it out
   // by mistake could make them absent.
   route: List<District>,
+  shifts: List<Period>,
   worked: List<Work>,
 }
 

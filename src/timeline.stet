@@ -1,0 +1,101 @@
+// Cuts shifts into stretches of time that are each treated in one way.
+import ./clock { Minute, Period }
+import ./closures { Closure }
+import ./policy { Policy }
+import ./rulings { Ruling, is_alike, ruling_at }
+import ./staff { Employee }
+
+pub data Stretch { hours: Period, ruling: Ruling }
+
+// The employee's shifts may come in any order, but mustn't overlap.
+pub fn cut_shifts(employee: Employee, closures: [Closure], policy: Policy) -> List<Stretch> {
+  // No minute is in two stretches, and together they're exactly the shifts.
+  claim every j in 0..result.size {
+    every i in 0..j { result[i].hours.to <= result[j].hours.from }
+  }
+
+  claim every minute: Minute {
+    result.any(stretch => stretch.hours.has(minute))
+      == employee.shifts.any(shift => shift.has(minute))
+  }
+
+  // Each minute of a stretch has the ruling that it would have by itself.
+  claim every stretch in result { stretch.is_uniform(employee, closures, policy) }
+
+  shifts = employee.shifts.sorted_by(shift => shift.from)
+  var stretches = List<Stretch>()
+  for at, shift in shifts {
+    invariant every minute: Minute {
+      stretches.any(stretch => stretch.hours.has(minute))
+        == shifts[..at].any(done => done.has(minute))
+    }
+
+    if stretches.last() is some(last) and last.hours.to > shift.from { panic("shifts overlap") }
+    stretches.append(cut_shift(shift, employee, closures, policy))
+  }
+
+  stretches
+}
+
+pub spec fn Stretch.is_uniform(
+  self,
+  employee: Employee,
+  closures: [Closure],
+  policy: Policy,
+) -> Bool {
+  every minute: Minute {
+    if @hours.has(minute) { ruling_at(minute, employee, closures, policy) == @ruling }
+  }
+}
+
+fn cut_shift(
+  shift: Period,
+  employee: Employee,
+  closures: [Closure],
+  policy: Policy,
+) -> List<Stretch> {
+  claim result.size > 0
+    and result[0].hours.from == shift.from
+    and result[result.size - 1].hours.to == shift.to
+  claim every j in 0..result.size {
+    every i in 0..j { result[i].hours.to <= result[j].hours.from }
+  }
+
+  claim every minute: Minute {
+    result.any(stretch => stretch.hours.has(minute)) == shift.has(minute)
+  }
+
+  claim every stretch in result { stretch.is_uniform(employee, closures, policy) }
+
+  var stretches = List<Stretch>(), from = shift.from
+  while from < shift.to {
+    invariant every stretch in stretches { stretch.is_uniform(employee, closures, policy) }
+
+    ruling = ruling_at(from, employee, closures, policy)
+    var to = next_change(from, shift.to, employee, closures)
+    while to < shift.to and ruling_at(to, employee, closures, policy) == ruling {
+      invariant from < to <= shift.to
+      invariant every minute in from..to { ruling_at(minute, employee, closures, policy) == ruling }
+
+      to = next_change(to, shift.to, employee, closures)
+    }
+
+    stretches.push(Stretch { hours: Period { from, to }, ruling })
+    from = to
+  }
+
+  stretches
+}
+
+// Returns the first minute after `from` at which anything that a ruling reads starts or ends, or
+// `limit` if that's sooner.
+fn next_change(from: Minute, limit: Minute, employee: Employee, closures: [Closure]) -> Minute {
+  require from < limit
+  claim from < result <= limit
+  claim every minute in from..result { is_alike(from, minute, employee, closures) }
+
+  var next = limit
+  for closure in closures { next = closure.hours.next_edge(from, next) }
+  for work in employee.worked { next = work.hours.next_edge(from, next) }
+  next
+}
