@@ -7,7 +7,19 @@ pub type Rate = Decimal(4)
 pub type StormRate = Rate where it >= 1, "must be at least 1"
 pub type AwayRate = Rate where 0 <= it <= 1, "must be from 0 to 1"
 
-pub data Policy { storm_rate: StormRate, excused_rate: AwayRate, remote_work: RemoteWork }
+pub data Policy {
+  storm_rate: StormRate,
+  excused_rate: AwayRate,
+  remote_work: RemoteWork,
+  leave: Map<Text, LeaveTerms> = Map(),  // by kind of leave
+}
+
+// Leave that isn't handed back, such as maternity leave, runs on through a closure.
+pub data LeaveTerms { rate: AwayRate, handed_back: Bool = true }
+
+pub fn Policy.terms_of(self, kind: Str) -> LeaveTerms {
+  @leave.get(kind) else panic("every booking's kind of leave is in the policy")
+}
 
 // What remote work earns during a closure.
 pub type RemoteWork =

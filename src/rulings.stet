@@ -4,10 +4,11 @@ import ./closures { Closure }
 import ./policy { Policy, Rate }
 import ./staff { Employee, Id, Site }
 
-pub type Kind = ordinary | storm | excused | absent
+pub type Kind = ordinary | storm | excused | leave | absent
 
-// `announcement` is there whenever a closure is in force, even if it made no difference to the pay.
-pub data Ruling { kind: Kind, rate: Rate, announcement: Id? }
+// `announcement` is there whenever a closure is in force, and `booking` whenever leave was booked,
+// even if they made no difference to the pay.
+pub data Ruling { kind: Kind, rate: Rate, announcement: Id? = none, booking: Id? = none }
 
 // A ruling cites a closure that's in force at that minute, if there is one, and only then can it
 // excuse someone or pay extra. It's never absence then.
@@ -20,6 +21,25 @@ pub spec fn Ruling.suits(self, minute: Minute, closures: [Closure]) -> Bool {
   }
 }
 
+// Time that was worked earns at least the wage, and other time at most the wage.
+pub spec fn Ruling.respects_work(self, minute: Minute, employee: Employee) -> Bool {
+  if any work in employee.worked { work.hours.has(minute) } {
+    @kind is (:ordinary | :storm) and @rate >= 1
+  } else {
+    @kind is not (:ordinary | :storm) and 0 <= @rate <= 1
+  }
+}
+
+// A ruling cites the leave that's booked for that minute, if any, and is never absence then.
+pub spec fn Ruling.respects_leave(self, minute: Minute, employee: Employee) -> Bool {
+  if @booking is some(id) {
+    @kind is not :absent
+      and any booking in employee.leave { booking.id == id and booking.hours.has(minute) }
+  } else {
+    @kind is not :leave and every booking in employee.leave { not booking.hours.has(minute) }
+  }
+}
+
 pub fn ruling_at(
   minute: Minute,
   employee: Employee,
@@ -27,23 +47,36 @@ pub fn ruling_at(
   policy: Policy,
 ) -> Ruling {
   claim result.suits(minute, closures)
+  claim result.respects_work(minute, employee)
+  claim result.respects_leave(minute, employee)
 
   announcement = closures.first_where(closure => closure.hours.has(minute))?.announcement
+  booked = employee.leave.first_where(booking => booking.hours.has(minute))
+  booking = booked?.id
 
   if employee.worked.first_where(work => work.hours.has(minute)) is some(work) {
     earning = closures.first_where(closure => {
       closure.hours.has(minute) and earns_storm_rate(work.site, closure, policy)
     })
 
-    if earning is some(closure) {
-      return Ruling { kind: :storm, rate: policy.storm_rate, announcement: closure.announcement }
+    cause = earning else return Ruling { kind: :ordinary, rate: 1, announcement, booking }
+    return Ruling {
+      kind: :storm,
+      rate: policy.storm_rate,
+      announcement: cause.announcement,
+      booking,
     }
-
-    return Ruling { kind: :ordinary, rate: 1, announcement }
   }
 
-  if announcement is none { return Ruling { kind: :absent, rate: 0, announcement } }
-  Ruling { kind: :excused, rate: policy.excused_rate, announcement }
+  if booked is some(leave) {
+    terms = policy.terms_of(leave.kind)
+    if announcement is none or not terms.handed_back {
+      return Ruling { kind: :leave, rate: terms.rate, announcement, booking }
+    }
+  }
+
+  if announcement is none { return Ruling { kind: :absent, rate: 0 } }
+  Ruling { kind: :excused, rate: policy.excused_rate, announcement, booking }
 }
 
 fn earns_storm_rate(site: Site, closure: Closure, policy: Policy) -> Bool {
@@ -55,8 +88,9 @@ fn earns_storm_rate(site: Site, closure: Closure, policy: Policy) -> Bool {
   }
 }
 
-// Two minutes are alike if they're in the same closures and the same work.
+// Two minutes are alike if they're in the same closures, work and leave.
 pub spec fn is_alike(a: Minute, b: Minute, employee: Employee, closures: [Closure]) -> Bool {
   every closure in closures { closure.hours.has(a) == closure.hours.has(b) }
     and every work in employee.worked { work.hours.has(a) == work.hours.has(b) }
+    and every booking in employee.leave { booking.hours.has(a) == booking.hours.has(b) }
 }

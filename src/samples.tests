@@ -2,8 +2,8 @@
 import ./clock { Minute, Period }
 import ./closures { Announcement }
 import ./places { Area, District }
-import ./policy { Policy }
-import ./staff { Employee, Site, Work }
+import ./policy { LeaveTerms, Policy }
+import ./staff { Booking, Employee, Site, Work }
 
 // A time on the day of the storm, such as "09:00".
 pub fn at(time: Str) -> Minute { Minute.read("2027-08-10 {time}") else panic("not a time") }
@@ -36,5 +36,20 @@ pub fn mei() -> Employee {
 pub fn work(worked_hours: Str, site: Site) -> Work { Work { hours: hours(worked_hours), site } }
 
 pub fn usual_policy() -> Policy {
-  Policy { storm_rate: 2, excused_rate: 1, remote_work: :ordinary }
+  Policy {
+    storm_rate: 2,
+    excused_rate: 1,
+    remote_work: :ordinary,
+    leave: Map.of_pairs([
+      ("annual", LeaveTerms { rate: 1 }),
+      ("sick", LeaveTerms { rate: 0.5 }),
+      ("maternity", LeaveTerms { rate: 1, handed_back: false }),
+    ]),
+  }
+}
+
+// A booking whose id is its kind, and that's charged for its whole length.
+pub fn booking(kind: Str, booked_hours: Str) -> Booking {
+  period = hours(booked_hours)
+  Booking { id: kind, kind, hours: period, charged_minutes: period.minutes() }
 }

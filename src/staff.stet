@@ -13,9 +13,22 @@ pub data Employee {
   route: List<District>,
   shifts: List<Period>,
   worked: List<Work>,
+  leave: List<Booking> = [],
 }
 
 // Time that an employee really worked, as the clock recorded it.
 pub data Work { hours: Period, site: Site }
 
 pub type Site = office | remote
+
+// Booked leave. `kind` is one of the policy's kinds of leave.
+pub data Booking {
+  id: Id,
+  kind: Id,
+  hours: Period,
+  charged_minutes: Minutes,
+  // What earlier runs handed back, for leave that spans two pay periods.
+  already_returned_minutes: Minutes = 0,
+} where already_returned_minutes <= charged_minutes, "has had more returned than was charged"
+
+pub type Minutes = Int where it >= 0, "can't be negative"

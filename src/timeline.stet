@@ -97,5 +97,6 @@ fn next_change(from: Minute, limit: Minute, employee: Employee, closures: [Closu
   var next = limit
   for closure in closures { next = closure.hours.next_edge(from, next) }
   for work in employee.worked { next = work.hours.next_edge(from, next) }
+  for booking in employee.leave { next = booking.hours.next_edge(from, next) }
   next
 }

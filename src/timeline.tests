@@ -1,5 +1,5 @@
 import ./closures { Announcement, touching }
-import ./samples { hours, mei, notice, usual_policy, work }
+import ./samples { booking, hours, mei, notice, usual_policy, work }
 
 // Describes each stretch, as in "09:00-12:00 excused a".
 fn cut(employee: Employee, announcements: [Announcement]) -> List<Text> {
@@ -44,4 +44,10 @@ test "shifts are put in order, and time outside them is left out" {
 
   expect cut(employee, []) == ["09:00-12:00 ordinary", "13:00-18:00 ordinary"]
   expect cut(Employee { ..employee, shifts: [] }, []).is_empty()
+}
+
+test "leave cuts a shift too" {
+  employee = Employee { ..mei(), leave: [booking("annual", "13:00-17:00")] }
+  expect cut(employee, [notice("a", "Taipei", "15:00-24:00")])
+    == ["09:00-13:00 absent", "13:00-15:00 leave", "15:00-17:00 excused a", "17:00-18:00 excused a"]
 }
