@@ -25,6 +25,7 @@ pub fn notice(id: Str, closed_area: Str, closed_hours: Str) -> Announcement {
 pub fn mei() -> Employee {
   Employee {
     id: "mei",
+    hourly_wage: 300,
     home: district("Keelung/Qidu"),
     office: district("Taipei/Xinyi"),
     route: [district("New Taipei/Xizhi"), district("Taipei/Nangang")],

@@ -4,8 +4,13 @@ import ./places { District }
 
 pub type Id = Text where not it.is_blank(), "can't be blank"
 
+// New Taiwan dollars.
+pub type Money = Decimal(2)
+pub type Wage = Money where it >= 0, "can't be negative"
+
 pub data Employee {
   id: Id,
+  hourly_wage: Wage,
   home: District,
   office: District,
   // The districts that they pass through between the two. It has no default, since leaving it out
