@@ -3,6 +3,7 @@ import ./clock { Minute, Period }
 import ./closures { Announcement }
 import ./places { Area, District }
 import ./policy { LeaveTerms, Policy }
+import ./records { Records }
 import ./staff { Booking, Employee, Site, Work }
 
 // A time on the day of the storm, such as "09:00".
@@ -53,4 +54,14 @@ pub fn usual_policy() -> Policy {
 pub fn booking(kind: Str, booked_hours: Str) -> Booking {
   period = hours(booked_hours)
   Booking { id: kind, kind, hours: period, charged_minutes: period.minutes() }
+}
+
+pub fn records_of(employees: [Employee], announcements: [Announcement]) -> Records {
+  names = ["Keelung/Qidu", "New Taipei/Xizhi", "Taipei/Nangang", "Taipei/Xinyi", "Taipei/Beitou"]
+  Records {
+    districts: names.map(name => district(name)),
+    policy: usual_policy(),
+    announcements,
+    employees,
+  }
 }
