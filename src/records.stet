@@ -24,6 +24,7 @@ pub type Fault =
   | leave_overlaps(Minute)
   | repeated_booking(Id)
   | unknown_leave_kind(Id)
+  | pay_too_large
 
 pub Problem is Shown {
   fn text(self) -> Text {
@@ -43,6 +44,7 @@ fn Fault.message(self) -> Text {
     :leave_overlaps(minute) => "two bookings of leave overlap at {minute}"
     :repeated_booking(id) => "the booking id {id} is used twice"
     :unknown_leave_kind(kind) => "the policy has no kind of leave called {kind}"
+    :pay_too_large => "the pay is too large to work out"
   }
 }
 

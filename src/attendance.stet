@@ -1,0 +1,46 @@
+// The library's entry point: `settle` turns the firm's records into a statement for each employee.
+import ./closures { Announcement, Closure, touching }
+import ./leave { Refund, refund }
+import ./pay { PayLine, price }
+import ./policy { Policy }
+import ./records { Problem, Records }
+import ./staff { Employee, Id, Money }
+import ./timeline { cut_shifts }
+
+pub data Statement {
+  employee: Id,
+  closures: List<Closure>,
+  pay_lines: List<PayLine>,
+  total_pay: Money,
+  leave_handed_back: List<Refund>,
+  // Time worked outside any shift. It isn't paid here, since overtime has rules of its own.
+  unscheduled_minutes: Int,
+}
+
+// Returns the statements in the order of `records.employees`, or fails with a Problem.
+pub fn settle(records: Records) -> List<Statement> {
+  records.check()
+  records.employees.map(employee => statement_for(employee, records.announcements, records.policy))
+}
+
+fn statement_for(employee: Employee, announcements: [Announcement], policy: Policy) -> Statement {
+  closures = touching(announcements, employee)
+  stretches = cut_shifts(employee, closures, policy)
+  priced = price(stretches, employee.hourly_wage) catch pay.TooLarge(_) {
+    fail Problem.employee(employee.id, :pay_too_large)
+  }
+
+  Statement {
+    employee: employee.id,
+    closures,
+    pay_lines: priced.lines,
+    total_pay: priced.total,
+    leave_handed_back: employee.leave.filter_map(booking => refund(booking, stretches, policy)),
+    unscheduled_minutes: unscheduled_minutes(employee, priced.lines),
+  }
+}
+
+fn unscheduled_minutes(employee: Employee, lines: [PayLine]) -> Int {
+  in_shifts = lines.sum(line => if line.kind is (:ordinary | :storm) { line.minutes } else { 0 })
+  employee.worked.sum(work => work.hours.minutes()) - in_shifts
+}
