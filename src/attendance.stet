@@ -1,7 +1,10 @@
 // The library's entry point: `settle` turns the firm's records into a statement for each employee.
-import ./closures { Announcement, Closure, touching }
+part promises
+
+import ./clock { Minute }
+import ./closures { Announcement, Closure, touches, touching }
 import ./leave { Refund, refund }
-import ./pay { PayLine, price }
+import ./pay { PayLine, is_nearest_cent, price }
 import ./policy { Policy }
 import ./records { Problem, Records }
 import ./staff { Employee, Id, Money }
@@ -19,11 +22,22 @@ pub data Statement {
 
 // Returns the statements in the order of `records.employees`, or fails with a Problem.
 pub fn settle(records: Records) -> List<Statement> {
+  claim if succeeds {
+    result.size == records.employees.size
+      and result.all_distinct(statement => statement.employee)
+      and every i, statement in result {
+        statement.keeps_promises(records.employees[i], records.announcements)
+      }
+  }
+
   records.check()
   records.employees.map(employee => statement_for(employee, records.announcements, records.policy))
 }
 
 fn statement_for(employee: Employee, announcements: [Announcement], policy: Policy) -> Statement {
+  proved require employee.leave.all_distinct(booking => booking.id)
+  claim if succeeds { result.keeps_promises(employee, announcements) }
+
   closures = touching(announcements, employee)
   stretches = cut_shifts(employee, closures, policy)
   priced = price(stretches, employee.hourly_wage) catch pay.TooLarge(_) {

@@ -1,4 +1,4 @@
-import ./clock { Minute, Period }
+import ./clock { Period }
 import ./samples { at, booking, district, hours, mei, notice, records_of, work }
 import ./staff { Work }
 

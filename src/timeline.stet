@@ -21,6 +21,7 @@ pub fn cut_shifts(employee: Employee, closures: [Closure], policy: Policy) -> Li
 
   // Each minute of a stretch has the ruling that it would have by itself.
   claim every stretch in result { stretch.is_uniform(employee, closures, policy) }
+  claim every stretch in result { stretch.is_sound(employee, closures) }
 
   shifts = employee.shifts.sorted_by(shift => shift.from)
   var stretches = List<Stretch>()
@@ -48,6 +49,14 @@ pub spec fn Stretch.is_uniform(
   }
 }
 
+pub spec fn Stretch.is_sound(self, employee: Employee, closures: [Closure]) -> Bool {
+  every minute in @hours.from..@hours.to {
+    @ruling.suits(minute, closures)
+      and @ruling.respects_work(minute, employee)
+      and @ruling.respects_leave(minute, employee)
+  }
+}
+
 fn cut_shift(
   shift: Period,
   employee: Employee,
@@ -66,16 +75,19 @@ fn cut_shift(
   }
 
   claim every stretch in result { stretch.is_uniform(employee, closures, policy) }
+  claim every stretch in result { stretch.is_sound(employee, closures) }
 
   var stretches = List<Stretch>(), from = shift.from
   while from < shift.to {
     invariant every stretch in stretches { stretch.is_uniform(employee, closures, policy) }
+    invariant every stretch in stretches { stretch.is_sound(employee, closures) }
 
     ruling = ruling_at(from, employee, closures, policy)
     var to = next_change(from, shift.to, employee, closures)
     while to < shift.to and ruling_at(to, employee, closures, policy) == ruling {
       invariant from < to <= shift.to
       invariant every minute in from..to { ruling_at(minute, employee, closures, policy) == ruling }
+      invariant Stretch { hours: Period { from, to }, ruling }.is_sound(employee, closures)
 
       to = next_change(to, shift.to, employee, closures)
     }

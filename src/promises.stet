@@ -1,0 +1,109 @@
+// The rules of NOTES.md, stated about a finished statement and the records that it came from.
+// `settle` claims them all. None of this runs.
+part of attendance
+
+spec fn Statement.keeps_promises(self, employee: Employee, announcements: [Announcement]) -> Bool {
+  @employee == employee.id
+    and @is_never_absent_when_closed(employee, announcements)
+    and @has_each_shift_minute_once(employee)
+    and @returns_no_more_than_charged(employee)
+    and @cites_real_closures(employee, announcements)
+    and @never_pays_less_for_work(employee)
+    and @adds_up(employee)
+}
+
+spec fn is_closed(minute: Minute, employee: Employee, announcements: [Announcement]) -> Bool {
+  any announcement in announcements {
+    touches(announcement, employee) and announcement.hours.has(minute)
+  }
+}
+
+// The announcement with this id closed the employee's home, route or office at this minute.
+spec fn is_closed_by(
+  id: Id,
+  minute: Minute,
+  employee: Employee,
+  announcements: [Announcement],
+) -> Bool {
+  any announcement in announcements {
+    announcement.id == id and touches(announcement, employee) and announcement.hours.has(minute)
+  }
+}
+
+spec fn Statement.is_never_absent_when_closed(
+  self,
+  employee: Employee,
+  announcements: [Announcement],
+) -> Bool {
+  every line in @pay_lines {
+    every minute in line.hours.from..line.hours.to {
+      if is_closed(minute, employee, announcements) { line.kind is not :absent }
+    }
+  }
+}
+
+spec fn Statement.has_each_shift_minute_once(self, employee: Employee) -> Bool {
+  every j in 0..@pay_lines.size {
+    every i in 0..j { @pay_lines[i].hours.to <= @pay_lines[j].hours.from }
+  }
+    and every line in @pay_lines { line.minutes == Int(line.hours.to) - Int(line.hours.from) }
+    and every minute: Minute {
+      @pay_lines.any(line => line.hours.has(minute))
+        == employee.shifts.any(shift => shift.has(minute))
+    }
+}
+
+spec fn Statement.returns_no_more_than_charged(self, employee: Employee) -> Bool {
+  @leave_handed_back.all_distinct(returned => returned.booking)
+    and every returned in @leave_handed_back {
+      returned.minutes == returned.parts.sum(part => part.minutes)
+        and any booking in employee.leave {
+          booking.id == returned.booking
+            and 0 < returned.minutes <= booking.charged_minutes - booking.already_returned_minutes
+        }
+    }
+}
+
+spec fn Statement.cites_real_closures(
+  self,
+  employee: Employee,
+  announcements: [Announcement],
+) -> Bool {
+  every line in @pay_lines {
+    if line.announcement is some(id) {
+      every minute in line.hours.from..line.hours.to {
+        is_closed_by(id, minute, employee, announcements)
+      }
+    } else {
+      line.kind is not (:storm | :excused)
+    }
+  }
+    and every returned in @leave_handed_back {
+      every part in returned.parts {
+        every minute in part.hours.from..part.hours.to {
+          is_closed_by(part.announcement, minute, employee, announcements)
+        }
+      }
+    }
+}
+
+spec fn Statement.never_pays_less_for_work(self, employee: Employee) -> Bool {
+  every line in @pay_lines {
+    every minute in line.hours.from..line.hours.to {
+      if employee.worked.any(work => work.hours.has(minute)) {
+        line.rate >= 1
+      } else {
+        0 <= line.rate <= 1
+      }
+    }
+  }
+}
+
+spec fn Statement.adds_up(self, employee: Employee) -> Bool {
+  @total_pay.units == @pay_lines.sum(line => line.amount.units)
+    and is_nearest_cent(
+      @total_pay,
+      employee.hourly_wage,
+      @pay_lines.sum(line => line.minutes * line.rate.units),
+    )
+}
