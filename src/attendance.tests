@@ -57,3 +57,22 @@ test "records with a mistake get no statements" {
     :pay_too_large,
   )
 }
+
+test "leave handed back cites the same announcement as that time's pay line" {
+  employee = Employee {
+    ..mei(),
+    worked: [work("09:00-18:00", :remote)],
+    leave: [booking("sick", "09:00-18:00")],
+  }
+
+  announcements = [
+    notice("office", "Taipei", "00:00-24:00"),
+    notice("home", "Keelung", "08:00-24:00"),
+  ]
+  var records = records_of([employee], announcements)
+  records.policy.remote_work = :storm_if_home_closed
+
+  statement = settle(records)[0]
+  expect statement.pay_lines.map(line => line.announcement) == [some("home")]
+  expect statement.leave_handed_back[0].parts.map(part => part.announcement) == ["home"]
+}
