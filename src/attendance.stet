@@ -1,6 +1,7 @@
 // The library's entry point: `settle` turns the firm's records into a statement for each employee.
 part promises
 
+import json { Json }
 import ./clock { Minute }
 import ./closures { Announcement, Closure, touches, touching }
 import ./leave { Refund, refund }
@@ -19,6 +20,8 @@ pub data Statement {
   // Time worked outside any shift. It isn't paid here, since overtime has rules of its own.
   unscheduled_minutes: Int,
 }
+
+pub Statement is Json
 
 // Returns the statements in the order of `records.employees`, or fails with a Problem.
 pub fn settle(records: Records) -> List<Statement> {

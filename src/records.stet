@@ -1,4 +1,5 @@
 // All that the firm supplies, and the mistakes in it that are refused.
+import json { Json }
 import ./clock { Minute, Period }
 import ./closures { Announcement }
 import ./places { Area, District }
@@ -13,6 +14,8 @@ pub data Records {
   announcements: List<Announcement>,
   employees: List<Employee>,
 }
+
+pub Records is Json
 
 pub type Problem = announcement(id: Id, fault: Fault) | employee(id: Id, fault: Fault)
 
