@@ -1,17 +1,19 @@
-// The command that drives the library: typhoon [FILE]
+// The command that drives the library: typhoon [--table] [FILE]
 import cli
 import io
 import json
 import system
 import ./attendance { settle }
 import ./records { Records }
+import ./report
 
 // Works out pay and leave to hand back for shifts under typhoon closures.
 data Options {
   file: cli.File?,  // the firm's records, as JSON (default: standard input)
+  as_table: Bool,   // print tables to read, in place of JSON
 }
 
-Options is cli.Cli { file as "FILE" }
+Options is cli.Cli { file as "FILE", as_table as "--table" }
 
 table Exit    | code: u8 {
   refused     | 1
@@ -27,7 +29,12 @@ fn main() -> u8 {
   supplied = json.decode_strict<Records>(input) catch e { return stop(:refused, "{e}") }
   statements = settle(supplied) catch problem { return stop(:refused, "{problem}") }
 
-  output = json.pretty(json.encode(statements)) + "\n"
+  output = if options.as_table {
+    report.tables(statements)
+  } else {
+    json.pretty(json.encode(statements)) + "\n"
+  }
+
   io.with_stdout(add => add(output)) catch e {
     return stop(:output_lost, "the output is incomplete: {e}")
   }

@@ -4,6 +4,7 @@ import server/scenarios { CommandResult, run_command, start_command }
 import ./attendance { Statement }
 
 const example_bytes: [u8] = embed "../examples/storm.json"
+const example_tables: [u8] = embed "../examples/storm.txt"
 
 fn example() -> Text { example_bytes.utf8() else panic("the example is UTF-8") }
 
@@ -26,6 +27,20 @@ test "the example's statements are printed as JSON" with scenarios {
     expect jun.at("leave_handed_back").json()
       == `[{"booking":"L-17","kind":"annual","minutes":120,"parts":[{"hours":`
         + `{"from":"2027-08-10 15:00","to":"2027-08-10 17:00"},"minutes":120,"announcement":"TPE-1"}]}]`
+  })
+}
+
+test "--table prints the same statements for a person" with scenarios {
+  with_tool(() => {
+    expect run_command("--table storm.json")
+      == CommandResult { stdout: example_tables.utf8_lossy() }
+  })
+}
+
+test "--table leaves out a table that has no rows" with scenarios {
+  with_tool(() => {
+    calm = example().replace("2027-08-10 15:00", "2027-08-10 17:00")
+    expect not run_command("--table", input: calm).stdout.contains("Leave handed back")
   })
 }
 
