@@ -18,7 +18,9 @@ pub data Policy {
 pub data LeaveTerms { rate: AwayRate, handed_back: Bool = true }
 
 pub fn Policy.terms_of(self, kind: Str) -> LeaveTerms {
-  @leave.get(kind) else panic("every booking's kind of leave is in the policy")
+  require @leave.has(kind)  // `Records.check` refuses a booking of any other kind.
+
+  @leave.get(kind) else never
 }
 
 // What remote work earns during a closure.

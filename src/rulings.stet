@@ -46,6 +46,7 @@ pub fn ruling_at(
   closures: [Closure],
   policy: Policy,
 ) -> Ruling {
+  require every booking in employee.leave { policy.leave.has(booking.kind) }
   claim result.suits(minute, closures)
   claim result.respects_work(minute, employee)
   claim result.respects_leave(minute, employee)

@@ -9,6 +9,8 @@ pub data Stretch { hours: Period, ruling: Ruling }
 
 // The employee's shifts may come in any order, but mustn't overlap.
 pub fn cut_shifts(employee: Employee, closures: [Closure], policy: Policy) -> List<Stretch> {
+  require every booking in employee.leave { policy.leave.has(booking.kind) }
+
   // No minute is in two stretches, and together they're exactly the shifts.
   claim every j in 0..result.size {
     every i in 0..j { result[i].hours.to <= result[j].hours.from }
@@ -31,7 +33,10 @@ pub fn cut_shifts(employee: Employee, closures: [Closure], policy: Policy) -> Li
         == shifts[..at].any(done => done.has(minute))
     }
 
-    if stretches.last() is some(last) and last.hours.to > shift.from { panic("shifts overlap") }
+    if stretches.last() is some(last) and last.hours.to > shift.from {
+      panic("overlapping shifts were refused")
+    }
+
     stretches.append(cut_shift(shift, employee, closures, policy))
   }
 
@@ -63,6 +68,7 @@ fn cut_shift(
   closures: [Closure],
   policy: Policy,
 ) -> List<Stretch> {
+  require every booking in employee.leave { policy.leave.has(booking.kind) }
   claim result.size > 0
     and result[0].hours.from == shift.from
     and result[result.size - 1].hours.to == shift.to
