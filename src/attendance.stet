@@ -7,7 +7,7 @@ import ./closures { Announcement, Closure, touches, touching }
 import ./leave { Refund, refund }
 import ./pay { PayLine, is_nearest_cent, price }
 import ./policy { Policy }
-import ./records { Problem, Records }
+import ./records { Problem, Records, has_usable_leave }
 import ./staff { Employee, Id, Money }
 import ./timeline { cut_shifts }
 
@@ -38,7 +38,7 @@ pub fn settle(records: Records) -> List<Statement> {
 }
 
 fn statement_for(employee: Employee, announcements: [Announcement], policy: Policy) -> Statement {
-  proved require employee.leave.all_distinct(booking => booking.id)
+  proved require has_usable_leave(employee, policy)
   claim if succeeds { result.keeps_promises(employee, announcements) }
 
   closures = touching(announcements, employee)

@@ -41,7 +41,12 @@ pub data Period { from: Minute, to: Minute } where from < to, "must end after it
 
 pub fn Period.minutes(self) -> Int { Int(@to) - Int(@from) }
 
-pub fn Period.has(self, minute: Minute) -> Bool { @from <= minute < @to }
+pub fn Period.has(self, minute: Minute) -> Bool {
+  // The rules' claims call this too, so it has one of its own.
+  claim result == any inside in @from..@to { inside == minute }
+
+  @from <= minute < @to
+}
 
 pub fn Period.overlaps(self, other: Period) -> Bool { @from < other.to and other.from < @to }
 

@@ -13,6 +13,8 @@ pub data RefundPart { hours: Period, minutes: Int, announcement: Id }
 // Hands back a minute for each minute of shift that was both booked and closed, earliest first,
 // until the charge runs out. Returns none if there's nothing to hand back.
 pub fn refund(booking: Booking, stretches: [Stretch], policy: Policy) -> Refund? {
+  require policy.leave.has(booking.kind)
+
   spec owed = min(
     stretches.sum(stretch => closed_minutes(stretch, booking)),
     booking.charged_minutes - booking.already_returned_minutes,

@@ -55,7 +55,7 @@ fn Fault.message(self) -> Text {
 pub fn Records.check(self) {
   claim if succeeds { @employees.all_distinct(employee => employee.id) }
   claim if succeeds {
-    every employee in @employees { employee.leave.all_distinct(booking => booking.id) }
+    every employee in @employees { has_usable_leave(employee, @policy) }
   }
 
   if first_repeat(@announcements.map(announcement => announcement.id)) is some(id) {
@@ -77,9 +77,16 @@ pub fn Records.check(self) {
   }
 }
 
+pub spec fn has_usable_leave(employee: Employee, policy: Policy) -> Bool {
+  employee.leave.all_distinct(booking => booking.id)
+    and every booking in employee.leave { policy.leave.has(booking.kind) }
+}
+
 fn Records.knows(self, area: Area) -> Bool { @districts.any(district => area.covers(district)) }
 
 fn Records.fault_of(self, employee: Employee) -> Fault? {
+  claim if result is none { has_usable_leave(employee, @policy) }
+
   for place in employee.route + [employee.home, employee.office] {
     if not @districts.has(place) { return :unknown_place(:district(place)) }
   }
