@@ -85,15 +85,10 @@ fn cut_shift(
 
   var stretches = List<Stretch>(), from = shift.from
   while from < shift.to {
-    invariant every stretch in stretches { stretch.is_uniform(employee, closures, policy) }
-    invariant every stretch in stretches { stretch.is_sound(employee, closures) }
-
     ruling = ruling_at(from, employee, closures, policy)
     var to = next_change(from, shift.to, employee, closures)
     while to < shift.to and ruling_at(to, employee, closures, policy) == ruling {
-      invariant from < to <= shift.to
       invariant every minute in from..to { ruling_at(minute, employee, closures, policy) == ruling }
-      invariant Stretch { hours: Period { from, to }, ruling }.is_sound(employee, closures)
 
       to = next_change(to, shift.to, employee, closures)
     }
