@@ -17,6 +17,9 @@
 6. **May the firm be asked for a list of districts?** The spec has none, but a misspelled district
    would match no closure and make someone absent. So the list is required, and other places are
    refused.
+7. **Should paid leave be handed back if excused time pays less than the leave did?** It is, and the
+   time is then paid at the excused rate, so the employee keeps the leave but earns less that day. A
+   firm that doesn't want this can set `handed_back` to false for that kind.
 
 ## Rules that must always hold
 1. Nobody is marked absent for time when their home, route or office was under a closure.
@@ -24,8 +27,19 @@
 3. Leave handed back never exceeds the leave originally charged.
 4. Every excused minute, storm-rate minute and minute of leave handed back names an announcement
    that really closed that person's home, route or office at that time.
-5. Working through a storm never pays less than ordinary work, or than staying away.
+5. Working through a storm never earns a lower rate than ordinary work, or than staying away.
 6. A person's pay lines add up to their exact pay, rounded once.
 
 ## Other rules
-- Times are Taiwan's wall-clock time, in whole minutes. A period includes its start and not its end.
+- Closures that were announced in the same minute are ranked by id, so the input's order never
+  changes which is cited.
+- Under `storm_if_home_closed`, storm-rate remote work cites the closure of the home, even if another
+  was announced first. Leave handed back cites the same announcement as that time's pay line.
+- A pay line cites a closure or a booking that covers it even if that didn't change the pay.
+- Work during booked leave is paid as work. The leave still only comes back for closed time.
+- When a charge runs out, the earliest closed minutes are the ones handed back. Later ones are still
+  excused.
+- A statement lists every closure of the person's places, even one that misses their shifts.
+- A pay line never runs across two shifts, even if they meet.
+- Booking ids need only be unique for one employee. Ids and kinds of leave are compared exactly.
+- Pay that doesn't fit in 64 bits of cents, or of minutes times ten-thousandths of the rate, is refused.

@@ -54,6 +54,7 @@ pub spec fn Stretch.is_uniform(
   }
 }
 
+// The ruling fits the closures, the work and the leave at each of the stretch's minutes.
 pub spec fn Stretch.is_sound(self, employee: Employee, closures: [Closure]) -> Bool {
   every minute in @hours.from..@hours.to {
     @ruling.suits(minute, closures)
@@ -62,6 +63,7 @@ pub spec fn Stretch.is_sound(self, employee: Employee, closures: [Closure]) -> B
   }
 }
 
+// Jumps from one change to the next, and ends a stretch only where the ruling differs.
 fn cut_shift(
   shift: Period,
   employee: Employee,
