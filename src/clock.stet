@@ -50,6 +50,15 @@ pub fn Period.has(self, minute: Minute) -> Bool {
 
 pub fn Period.overlaps(self, other: Period) -> Bool { @from < other.to and other.from < @to }
 
+// No minute is in two of the periods, which may come in any order.
+pub spec fn are_apart(periods: [Period]) -> Bool {
+  every j in 0..periods.size {
+    every i in 0..j {
+      periods[i].to <= periods[j].from or periods[j].to <= periods[i].from
+    }
+  }
+}
+
 // Returns the period's first start or end that's later than `after`, or `limit` if that's sooner.
 pub fn Period.next_edge(self, after: Minute, limit: Minute) -> Minute {
   if after < @from { min(@from, limit) } else if after < @to { min(@to, limit) } else { limit }

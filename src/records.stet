@@ -1,6 +1,6 @@
 // All that the firm supplies, and the mistakes in it that are refused.
 import json { Json }
-import ./clock { Minute, Period }
+import ./clock { Minute, Period, are_apart }
 import ./closures { Announcement }
 import ./places { Area, District }
 import ./policy { Policy }
@@ -53,10 +53,7 @@ fn Fault.message(self) -> Text {
 
 // Fails with the first mistake.
 pub fn Records.check(self) {
-  claim if succeeds { @employees.all_distinct(employee => employee.id) }
-  claim if succeeds {
-    every employee in @employees { has_usable_leave(employee, @policy) }
-  }
+  claim succeeds == @are_good()
 
   if first_repeat(@announcements.map(announcement => announcement.id)) is some(id) {
     fail Problem.announcement(id, :repeated_id)
@@ -77,15 +74,50 @@ pub fn Records.check(self) {
   }
 }
 
+// What README.md asks of the records, stated apart from the code that checks it.
+pub spec fn Records.are_good(self) -> Bool {
+  @announcements.all_distinct(announcement => announcement.id)
+    and @employees.all_distinct(employee => employee.id)
+    and every announcement in @announcements {
+      every area in announcement.areas { is_listed(area, @districts) }
+    }
+    and every employee in @employees { @has_good_record_of(employee) }
+}
+
+spec fn Records.has_good_record_of(self, employee: Employee) -> Bool {
+  @districts.has(employee.home)
+    and @districts.has(employee.office)
+    and every place in employee.route { @districts.has(place) }
+    and has_usable_leave(employee, @policy)
+    and has_no_overlaps(employee)
+}
+
+spec fn is_listed(area: Area, districts: [District]) -> Bool {
+  match area {
+    :county(county) => any district in districts { district.county == county }
+    :district(district) => districts.has(district)
+  }
+}
+
+pub spec fn has_no_overlaps(employee: Employee) -> Bool {
+  are_apart(employee.shifts)
+    and are_apart(employee.worked.map(work => work.hours))
+    and are_apart(employee.leave.map(booking => booking.hours))
+}
+
 pub spec fn has_usable_leave(employee: Employee, policy: Policy) -> Bool {
   employee.leave.all_distinct(booking => booking.id)
     and every booking in employee.leave { policy.leave.has(booking.kind) }
 }
 
-fn Records.knows(self, area: Area) -> Bool { @districts.any(district => area.covers(district)) }
+fn Records.knows(self, area: Area) -> Bool {
+  claim result == is_listed(area, @districts)
+
+  @districts.any(district => area.covers(district))
+}
 
 fn Records.fault_of(self, employee: Employee) -> Fault? {
-  claim if result is none { has_usable_leave(employee, @policy) }
+  claim (result is none) == @has_good_record_of(employee)
 
   for place in employee.route + [employee.home, employee.office] {
     if not @districts.has(place) { return :unknown_place(:district(place)) }
@@ -120,6 +152,8 @@ fn first_repeat(ids: [Id]) -> Id? {
 
 // Returns the first minute that's in two of the periods.
 fn first_overlap(periods: [Period]) -> Minute? {
+  claim (result is none) == are_apart(periods)
+
   in_order = periods.sorted_by(period => period.from)
   for i in 1..in_order.size {
     if in_order[i - 1].overlaps(in_order[i]) { return in_order[i].from }
