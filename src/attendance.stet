@@ -3,7 +3,9 @@ part promises
 
 import json { Json }
 import ./clock { Minute }
-import ./closures { Announcement, Closure, touches, touching }
+import ./closures {
+  Announcement, Closure, has_exactly_the_closures, is_in_announced_order, touches, touching,
+}
 import ./leave { Refund, refund }
 import ./pay { PayLine, is_nearest_cent, price }
 import ./policy { Policy }
@@ -39,6 +41,7 @@ pub fn settle(records: Records) -> List<Statement> {
 
 fn statement_for(employee: Employee, announcements: [Announcement], policy: Policy) -> Statement {
   proved require has_usable_leave(employee, policy)
+  proved require announcements.all_distinct(announcement => announcement.id)
   claim if succeeds { result.keeps_promises(employee, announcements) }
 
   closures = touching(announcements, employee)

@@ -38,6 +38,21 @@ test "a closure counts from its stated hour, even if it was announced later" {
   expect lines_of(settle(records_of([mei()], [late]))[0]) == ["540 excused 2700.00"]
 }
 
+test "a statement lists the closures of the person's places, even those that miss their shifts" {
+  announcements = [
+    notice("evening", "Keelung", "20:00-24:00"),
+    notice("elsewhere", "Taipei/Beitou", "09:00-18:00"),
+    notice("noon", "New Taipei", "12:00-13:00"),
+    notice("dawn", "Taipei", "00:00-06:00"),
+  ]
+  employee = each(mei(), Employee { ..mei(), shifts: [] })
+  expect settle(records_of([employee], announcements))[0].closures == [
+    Closure { announcement: "dawn", hours: hours("00:00-06:00"), places: [:route, :office] },
+    Closure { announcement: "noon", hours: hours("12:00-13:00"), places: [:route] },
+    Closure { announcement: "evening", hours: hours("20:00-24:00"), places: [:home] },
+  ]
+}
+
 test "a shift as long as the calendar is cut at once" {
   first = Minute.read("0000-01-01 00:00") else panic("that's a time")
   last = Minute.read("9999-12-31 23:59") else panic("that's a time")

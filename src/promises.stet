@@ -4,6 +4,8 @@ part of attendance
 
 spec fn Statement.keeps_promises(self, employee: Employee, announcements: [Announcement]) -> Bool {
   @employee == employee.id
+    and has_exactly_the_closures(@closures, announcements, employee)
+    and is_in_announced_order(@closures, announcements)
     and @is_never_absent_when_closed(employee, announcements)
     and @has_each_shift_minute_once(employee)
     and @returns_no_more_than_charged(employee)
