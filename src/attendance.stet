@@ -4,12 +4,13 @@ part promises
 import json { Json }
 import ./clock { Minute }
 import ./closures {
-  Announcement, Closure, has_exactly_the_closures, is_in_announced_order, touches, touching,
+  Announcement, Closure, has_exactly_the_closures, is_in_announced_order, names, touches, touching,
 }
 import ./leave { Refund, refund }
 import ./pay { PayLine, is_nearest_cent, price }
 import ./policy { Policy }
 import ./records { Problem, Records, has_usable_leave }
+import ./rulings { Weather, is_due, weather_under }
 import ./staff { Employee, Id, Money }
 import ./timeline { cut_shifts }
 
@@ -31,7 +32,7 @@ pub fn settle(records: Records) -> List<Statement> {
     result.size == records.employees.size
       and result.all_distinct(statement => statement.employee)
       and every i, statement in result {
-        statement.keeps_promises(records.employees[i], records.announcements)
+        statement.keeps_promises(records.employees[i], records.announcements, records.policy)
       }
   }
 
@@ -42,9 +43,15 @@ pub fn settle(records: Records) -> List<Statement> {
 fn statement_for(employee: Employee, announcements: [Announcement], policy: Policy) -> Statement {
   proved require has_usable_leave(employee, policy)
   proved require announcements.all_distinct(announcement => announcement.id)
-  claim if succeeds { result.keeps_promises(employee, announcements) }
+  claim if succeeds { result.keeps_promises(employee, announcements, policy) }
 
   closures = touching(announcements, employee)
+
+  // The other modules' claims are about the closures, and the promises are about the announcements.
+  prove every minute: Minute {
+    weather_under(closures, minute) == weather_at(minute, employee, announcements)
+  }
+
   stretches = cut_shifts(employee, closures, policy)
   priced = price(stretches, employee.hourly_wage) catch pay.TooLarge(_) {
     fail Problem.employee(employee.id, :pay_too_large)

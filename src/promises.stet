@@ -2,7 +2,12 @@
 // `settle` claims them all. None of this runs.
 part of attendance
 
-spec fn Statement.keeps_promises(self, employee: Employee, announcements: [Announcement]) -> Bool {
+spec fn Statement.keeps_promises(
+  self,
+  employee: Employee,
+  announcements: [Announcement],
+  policy: Policy,
+) -> Bool {
   @employee == employee.id
     and has_exactly_the_closures(@closures, announcements, employee)
     and is_in_announced_order(@closures, announcements)
@@ -11,6 +16,8 @@ spec fn Statement.keeps_promises(self, employee: Employee, announcements: [Annou
     and @returns_no_more_than_charged(employee)
     and @cites_real_closures(employee, announcements)
     and @never_pays_less_for_work(employee)
+    and @pays_by_the_policy(employee, announcements, policy)
+    and @cites_booked_leave(employee)
     and @adds_up(employee)
 }
 
@@ -96,6 +103,42 @@ spec fn Statement.never_pays_less_for_work(self, employee: Employee) -> Bool {
         line.rate >= 1
       } else {
         0 <= line.rate <= 1
+      }
+    }
+  }
+}
+
+spec fn weather_at(minute: Minute, employee: Employee, announcements: [Announcement]) -> Weather {
+  Weather {
+    is_closed: is_closed(minute, employee, announcements),
+    is_home_closed: any announcement in announcements {
+      names(announcement, employee.home) and announcement.hours.has(minute)
+    },
+  }
+}
+
+spec fn Statement.pays_by_the_policy(
+  self,
+  employee: Employee,
+  announcements: [Announcement],
+  policy: Policy,
+) -> Bool {
+  every line in @pay_lines {
+    every minute in line.hours.from..line.hours.to {
+      weather = weather_at(minute, employee, announcements)
+      is_due(line.kind, line.rate, minute, weather, employee, policy)
+    }
+  }
+}
+
+// A line names a booking just when that booking covers its time.
+spec fn Statement.cites_booked_leave(self, employee: Employee) -> Bool {
+  every line in @pay_lines {
+    every minute in line.hours.from..line.hours.to {
+      if line.booking is some(id) {
+        any booking in employee.leave { booking.id == id and booking.hours.has(minute) }
+      } else {
+        every booking in employee.leave { not booking.hours.has(minute) }
       }
     }
   }

@@ -1,7 +1,7 @@
 // Decides how one minute of a shift is treated.
 import ./clock { Minute }
 import ./closures { Closure }
-import ./policy { Policy, Rate }
+import ./policy { Policy, Rate, RemoteWork }
 import ./staff { Employee, Id, Site }
 
 pub type Kind = ordinary | storm | excused | leave | absent
@@ -40,6 +40,57 @@ pub spec fn Ruling.respects_leave(self, minute: Minute, employee: Employee) -> B
   }
 }
 
+// README.md's table of how a shift is paid. It's written apart from `ruling_at`, and shares none of
+// its helpers. Good records have at most one period of work and one booking at a minute.
+pub spec fn is_due(
+  kind: Kind,
+  rate: Rate,
+  minute: Minute,
+  weather: Weather,
+  employee: Employee,
+  policy: Policy,
+) -> Bool {
+  is_excused = kind is :excused and rate == policy.excused_rate
+  if employee.worked.first_where(work => work.hours.has(minute)) is some(work) {
+    if weather.pays_extra(work.site, policy.remote_work) {
+      kind is :storm and rate == policy.storm_rate
+    } else {
+      kind is :ordinary and rate == 1
+    }
+  } else if employee.leave.first_where(booking => booking.hours.has(minute)) is some(booking) {
+    terms = policy.leave.get(booking.kind) else return false
+    if weather.is_closed and terms.handed_back {
+      is_excused
+    } else {
+      kind is :leave and rate == terms.rate
+    }
+  } else if weather.is_closed {
+    is_excused
+  } else {
+    kind is :absent and rate == 0
+  }
+}
+
+// Whether any of a person's places is closed at some minute, and whether their home is.
+pub spec data Weather { is_closed: Bool, is_home_closed: Bool }
+
+spec fn Weather.pays_extra(self, site: Site, remote_work: RemoteWork) -> Bool {
+  match (site, remote_work) {
+    (:office, _) | (:remote, :storm) => @is_closed
+    (:remote, :storm_if_home_closed) => @is_home_closed
+    (:remote, :ordinary) => false
+  }
+}
+
+pub spec fn weather_under(closures: [Closure], minute: Minute) -> Weather {
+  Weather {
+    is_closed: any closure in closures { closure.hours.has(minute) },
+    is_home_closed: any closure in closures {
+      closure.hours.has(minute) and closure.places.has(:home)
+    },
+  }
+}
+
 pub fn ruling_at(
   minute: Minute,
   employee: Employee,
@@ -50,6 +101,7 @@ pub fn ruling_at(
   claim result.suits(minute, closures)
   claim result.respects_work(minute, employee)
   claim result.respects_leave(minute, employee)
+  claim is_due(result.kind, result.rate, minute, weather_under(closures, minute), employee, policy)
 
   announcement = closures.first_where(closure => closure.hours.has(minute))?.announcement
   booked = employee.leave.first_where(booking => booking.hours.has(minute))

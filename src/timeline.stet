@@ -2,7 +2,7 @@
 import ./clock { Minute, Period }
 import ./closures { Closure }
 import ./policy { Policy }
-import ./rulings { Ruling, is_alike, ruling_at }
+import ./rulings { Ruling, is_alike, is_due, ruling_at, weather_under }
 import ./staff { Employee }
 
 pub data Stretch { hours: Period, ruling: Ruling }
@@ -23,7 +23,7 @@ pub fn cut_shifts(employee: Employee, closures: [Closure], policy: Policy) -> Li
 
   // Each minute of a stretch has the ruling that it would have by itself.
   claim every stretch in result { stretch.is_uniform(employee, closures, policy) }
-  claim every stretch in result { stretch.is_sound(employee, closures) }
+  claim every stretch in result { stretch.is_sound(employee, closures, policy) }
 
   shifts = employee.shifts.sorted_by(shift => shift.from)
   var stretches = List<Stretch>()
@@ -54,12 +54,25 @@ pub spec fn Stretch.is_uniform(
   }
 }
 
-// The ruling fits the closures, the work and the leave at each of the stretch's minutes.
-pub spec fn Stretch.is_sound(self, employee: Employee, closures: [Closure]) -> Bool {
+// The ruling fits the closures, work, leave and policy at each of the stretch's minutes.
+pub spec fn Stretch.is_sound(
+  self,
+  employee: Employee,
+  closures: [Closure],
+  policy: Policy,
+) -> Bool {
   every minute in @hours.from..@hours.to {
     @ruling.suits(minute, closures)
       and @ruling.respects_work(minute, employee)
       and @ruling.respects_leave(minute, employee)
+      and is_due(
+        @ruling.kind,
+        @ruling.rate,
+        minute,
+        weather_under(closures, minute),
+        employee,
+        policy,
+      )
   }
 }
 
@@ -83,7 +96,7 @@ fn cut_shift(
   }
 
   claim every stretch in result { stretch.is_uniform(employee, closures, policy) }
-  claim every stretch in result { stretch.is_sound(employee, closures) }
+  claim every stretch in result { stretch.is_sound(employee, closures, policy) }
 
   var stretches = List<Stretch>(), from = shift.from
   while from < shift.to {
