@@ -1,5 +1,5 @@
 // The library's entry point: `settle` turns the firm's records into a statement for each employee.
-part promises
+part promises, lemmas
 
 import json { Json }
 import ./clock { Minute }
@@ -10,9 +10,9 @@ import ./leave { Refund, refund }
 import ./pay { PayLine, is_nearest_cent, price }
 import ./policy { Policy }
 import ./records { Problem, Records, has_usable_leave }
-import ./rulings { Weather, is_due, weather_under }
+import ./rulings { Weather, explains, is_due, is_first_closure, needs_home, weather_under }
 import ./staff { Employee, Id, Money }
-import ./timeline { cut_shifts }
+import ./timeline { Stretch, cut_shifts }
 
 pub data Statement {
   employee: Id,
@@ -46,18 +46,12 @@ fn statement_for(employee: Employee, announcements: [Announcement], policy: Poli
   claim if succeeds { result.keeps_promises(employee, announcements, policy) }
 
   closures = touching(announcements, employee)
-
-  // The other modules' claims are about the closures, and the promises are about the announcements.
-  prove every minute: Minute {
-    weather_under(closures, minute) == weather_at(minute, employee, announcements)
-  }
-
   stretches = cut_shifts(employee, closures, policy)
   priced = price(stretches, employee.hourly_wage) catch pay.TooLarge(_) {
     fail Problem.employee(employee.id, :pay_too_large)
   }
 
-  Statement {
+  statement = Statement {
     employee: employee.id,
     closures,
     pay_lines: priced.lines,
@@ -65,6 +59,9 @@ fn statement_for(employee: Employee, announcements: [Announcement], policy: Poli
     leave_handed_back: employee.leave.filter_map(booking => refund(booking, stretches, policy)),
     unscheduled_minutes: unscheduled_minutes(employee, priced.lines),
   }
+
+  proof lines_follow_the_announcements(statement, stretches, employee, announcements, policy)
+  statement
 }
 
 fn unscheduled_minutes(employee: Employee, lines: [PayLine]) -> Int {

@@ -15,6 +15,7 @@ spec fn Statement.keeps_promises(
     and @has_each_shift_minute_once(employee)
     and @returns_no_more_than_charged(employee)
     and @cites_real_closures(employee, announcements)
+    and @cites_the_first_announced(employee, announcements, policy)
     and @never_pays_less_for_work(employee)
     and @pays_by_the_policy(employee, announcements, policy)
     and @cites_booked_leave(employee)
@@ -94,6 +95,49 @@ spec fn Statement.cites_real_closures(
         }
       }
     }
+}
+
+// A line names an announcement whenever one is in force, and it's the first that explains the pay.
+spec fn Statement.cites_the_first_announced(
+  self,
+  employee: Employee,
+  announcements: [Announcement],
+  policy: Policy,
+) -> Bool {
+  every line in @pay_lines {
+    every minute in line.hours.from..line.hours.to {
+      if line.announcement is some(id) {
+        of_home = needs_home(line.kind, minute, employee, policy)
+        is_first_announced(id, minute, of_home, employee, announcements)
+      } else {
+        not is_closed(minute, employee, announcements)
+      }
+    }
+  }
+}
+
+spec fn is_first_announced(
+  id: Id,
+  minute: Minute,
+  of_home: Bool,
+  employee: Employee,
+  announcements: [Announcement],
+) -> Bool {
+  any cited in announcements {
+    cited.id == id and applies(cited, minute, of_home, employee) and every other in announcements {
+      if applies(other, minute, of_home, employee) { not other.is_before(cited) }
+    }
+  }
+}
+
+spec fn applies(
+  announcement: Announcement,
+  minute: Minute,
+  of_home: Bool,
+  employee: Employee,
+) -> Bool {
+  announcement.hours.has(minute)
+    and if of_home { names(announcement, employee.home) } else { touches(announcement, employee) }
 }
 
 spec fn Statement.never_pays_less_for_work(self, employee: Employee) -> Bool {

@@ -91,6 +91,25 @@ pub spec fn weather_under(closures: [Closure], minute: Minute) -> Weather {
   }
 }
 
+// Remote work that earns extra only because the home is closed has to cite a closure of the home.
+pub spec fn needs_home(kind: Kind, minute: Minute, employee: Employee, policy: Policy) -> Bool {
+  work = employee.worked.first_where(work => work.hours.has(minute)) else return false
+  kind is :storm and work.site is :remote and policy.remote_work is :storm_if_home_closed
+}
+
+// The closure with this id is the first in the list that's in force, or the first such of the home.
+pub spec fn is_first_closure(id: Id, minute: Minute, of_home: Bool, closures: [Closure]) -> Bool {
+  any j in 0..closures.size {
+    closures[j].announcement == id
+      and explains(closures[j], minute, of_home)
+      and every i in 0..j { not explains(closures[i], minute, of_home) }
+  }
+}
+
+pub spec fn explains(closure: Closure, minute: Minute, of_home: Bool) -> Bool {
+  closure.hours.has(minute) and (closure.places.has(:home) or not of_home)
+}
+
 pub fn ruling_at(
   minute: Minute,
   employee: Employee,
@@ -102,6 +121,9 @@ pub fn ruling_at(
   claim result.respects_work(minute, employee)
   claim result.respects_leave(minute, employee)
   claim is_due(result.kind, result.rate, minute, weather_under(closures, minute), employee, policy)
+  claim if result.announcement is some(id) {
+    is_first_closure(id, minute, needs_home(result.kind, minute, employee, policy), closures)
+  }
 
   announcement = closures.first_where(closure => closure.hours.has(minute))?.announcement
   booked = employee.leave.first_where(booking => booking.hours.has(minute))

@@ -2,7 +2,9 @@
 import ./clock { Minute, Period }
 import ./closures { Closure }
 import ./policy { Policy }
-import ./rulings { Ruling, is_alike, is_due, ruling_at, weather_under }
+import ./rulings {
+  Ruling, is_alike, is_due, is_first_closure, needs_home, ruling_at, weather_under,
+}
 import ./staff { Employee }
 
 pub data Stretch { hours: Period, ruling: Ruling }
@@ -73,6 +75,9 @@ pub spec fn Stretch.is_sound(
         employee,
         policy,
       )
+      and if @ruling.announcement is some(id) {
+        is_first_closure(id, minute, needs_home(@ruling.kind, minute, employee, policy), closures)
+      }
   }
 }
 
