@@ -2,16 +2,16 @@
 part promises, lemmas
 
 import json { Json }
-import ./clock { Minute }
+import ./clock { Minute, Period }
 import ./closures {
   Announcement, Closure, has_exactly_the_closures, is_in_announced_order, names, touches, touching,
 }
-import ./leave { Refund, refund }
+import ./leave { Refund, closed_minutes, refund }
 import ./pay { PayLine, is_nearest_cent, price }
 import ./policy { Policy }
-import ./records { Problem, Records, has_usable_leave }
+import ./records { Problem, Records, has_no_overlaps, has_usable_leave }
 import ./rulings { Weather, explains, is_due, is_first_closure, needs_home, weather_under }
-import ./staff { Employee, Id, Money }
+import ./staff { Booking, Employee, Id, Money }
 import ./timeline { Stretch, cut_shifts }
 
 pub data Statement {
@@ -41,12 +41,19 @@ pub fn settle(records: Records) -> List<Statement> {
 }
 
 fn statement_for(employee: Employee, announcements: [Announcement], policy: Policy) -> Statement {
-  proved require has_usable_leave(employee, policy)
+  proved require has_usable_leave(employee, policy) and has_no_overlaps(employee)
   proved require announcements.all_distinct(announcement => announcement.id)
   claim if succeeds { result.keeps_promises(employee, announcements, policy) }
 
   closures = touching(announcements, employee)
   stretches = cut_shifts(employee, closures, policy)
+  prove every booking in employee.leave {
+    stretches.sum(stretch => closed_minutes(stretch, booking))
+      == wasted_before(booking.hours.to, booking, employee, announcements)
+  } by {
+    closed_stretches_add_up(booking, stretches, closures, employee, announcements, policy)
+  }
+
   priced = price(stretches, employee.hourly_wage) catch pay.TooLarge(_) {
     fail Problem.employee(employee.id, :pay_too_large)
   }
@@ -61,6 +68,7 @@ fn statement_for(employee: Employee, announcements: [Announcement], policy: Poli
   }
 
   proof lines_follow_the_announcements(statement, stretches, employee, announcements, policy)
+  prove statement.returns_all_that_is_due(employee, announcements, policy)
   statement
 }
 

@@ -39,7 +39,11 @@ fn minute_of_day(text: [u8]) -> Int? {
 // The minutes from `from` up to, but not including, `to`.
 pub data Period { from: Minute, to: Minute } where from < to, "must end after it starts"
 
-pub fn Period.minutes(self) -> Int { Int(@to) - Int(@from) }
+pub fn Period.minutes(self) -> Int {
+  claim result == range_list(Int(@from), Int(@to)).size
+
+  Int(@to) - Int(@from)
+}
 
 pub fn Period.has(self, minute: Minute) -> Bool {
   // The rules' claims call this too, so it has one of its own.

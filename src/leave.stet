@@ -23,6 +23,7 @@ pub fn refund(booking: Booking, stretches: [Stretch], policy: Policy) -> Refund?
   claim (result is not none) == (policy.terms_of(booking.kind).handed_back and owed > 0)
   claim if result is some(found) {
     found.booking == booking.id
+      and found.kind == booking.kind
       and found.minutes == owed
       and found.minutes == found.parts.sum(part => part.minutes)
       and every part in found.parts {

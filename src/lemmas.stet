@@ -15,6 +15,11 @@ proof fn lines_follow_the_announcements(
   require every stretch in stretches { stretch.is_sound(employee, statement.closures, policy) }
   require statement.pay_lines.size == stretches.size
   require every i, line in statement.pay_lines { line.shows(stretches[i]) }
+  require statement.has_a_line_for_each_part()
+  claim statement.is_never_absent_when_closed(employee, announcements)
+  claim statement.cites_real_closures(employee, announcements)
+  claim statement.never_pays_less_for_work(employee)
+  claim statement.cites_booked_leave(employee)
   claim statement.pays_by_the_policy(employee, announcements, policy)
   claim statement.cites_the_first_announced(employee, announcements, policy)
 
@@ -64,5 +69,113 @@ proof fn first_closure_was_announced_first(
       prove j <= k
       if j < k { prove cited.is_before(other) } else { prove other.id == cited.id }
     }
+  }
+}
+
+// Adding up a booking's closed stretches gives the same as counting its minutes one by one.
+proof fn closed_stretches_add_up(
+  booking: Booking,
+  stretches: [Stretch],
+  closures: [Closure],
+  employee: Employee,
+  announcements: [Announcement],
+  policy: Policy,
+) {
+  require employee.leave.has(booking)
+  require has_usable_leave(employee, policy) and has_no_overlaps(employee)
+  require has_exactly_the_closures(closures, announcements, employee)
+  require every stretch in stretches { stretch.is_sound(employee, closures, policy) }
+  require every j in 0..stretches.size {
+    every i in 0..j { stretches[i].hours.to <= stretches[j].hours.from }
+  }
+
+  require every minute: Minute {
+    stretches.any(stretch => stretch.hours.has(minute))
+      == employee.shifts.any(shift => shift.has(minute))
+  }
+
+  claim stretches.sum(stretch => closed_minutes(stretch, booking))
+    == wasted_before(booking.hours.to, booking, employee, announcements)
+
+  prove every other in employee.leave {
+    other == booking or (other.id != booking.id and not other.hours.overlaps(booking.hours))
+  }
+
+  prove every stretch in stretches {
+    every minute in stretch.hours.from..stretch.hours.to {
+      is_wasted(minute, booking, employee, announcements) == (closed_minutes(stretch, booking) > 0)
+    }
+  }
+
+  end = max(booking.hours.to, stretches.last()?.hours.to else booking.hours.to)
+  stretches_count_minutes(stretches, end, booking, employee, announcements)
+  run_adds_its_length(booking.hours.to, end, false, booking, employee, announcements)
+}
+
+proof fn stretches_count_minutes(
+  stretches: [Stretch],
+  end: Minute,
+  booking: Booking,
+  employee: Employee,
+  announcements: [Announcement],
+) {
+  decreases stretches.size
+  require every j in 0..stretches.size {
+    stretches[j].hours.to <= end
+      and every i in 0..j { stretches[i].hours.to <= stretches[j].hours.from }
+  }
+
+  require every stretch in stretches {
+    every minute in stretch.hours.from..stretch.hours.to {
+      is_wasted(minute, booking, employee, announcements) == (closed_minutes(stretch, booking) > 0)
+    }
+  }
+
+  require every minute: Minute {
+    if minute < end and is_wasted(minute, booking, employee, announcements) {
+      stretches.any(stretch => stretch.hours.has(minute))
+    }
+  }
+
+  claim stretches.sum(stretch => closed_minutes(stretch, booking))
+    == wasted_before(end, booking, employee, announcements)
+
+  if stretches.last() is some(last) {
+    Period { from, to } = last.hours
+    stretches_count_minutes(stretches[..stretches.size - 1], from, booking, employee, announcements)
+    run_adds_its_length(
+      from,
+      to,
+      closed_minutes(last, booking) > 0,
+      booking,
+      employee,
+      announcements,
+    )
+    run_adds_its_length(to, end, false, booking, employee, announcements)
+  } else {
+    run_adds_its_length(min(booking.hours.from, end), end, false, booking, employee, announcements)
+  }
+}
+
+proof fn run_adds_its_length(
+  from: Minute,
+  to: Minute,
+  was_wasted: Bool,
+  booking: Booking,
+  employee: Employee,
+  announcements: [Announcement],
+) {
+  decreases Int(to) - Int(from)
+  require from <= to
+  require every minute in from..to {
+    is_wasted(minute, booking, employee, announcements) == was_wasted
+  }
+
+  claim wasted_before(to, booking, employee, announcements)
+    == wasted_before(from, booking, employee, announcements)
+      + if was_wasted { Int(to) - Int(from) } else { 0 }
+
+  if from < to {
+    run_adds_its_length(from, to - 1, was_wasted, booking, employee, announcements)
   }
 }

@@ -19,6 +19,7 @@ pub data LeaveTerms { rate: AwayRate, handed_back: Bool = true }
 
 pub fn Policy.terms_of(self, kind: Str) -> LeaveTerms {
   require @leave.has(kind)  // `Records.check` refuses a booking of any other kind.
+  claim @leave.get(kind) == result
 
   @leave.get(kind) else never
 }

@@ -14,6 +14,8 @@ spec fn Statement.keeps_promises(
     and @is_never_absent_when_closed(employee, announcements)
     and @has_each_shift_minute_once(employee)
     and @returns_no_more_than_charged(employee)
+    and @returns_all_that_is_due(employee, announcements, policy)
+    and @has_a_line_for_each_part()
     and @cites_real_closures(employee, announcements)
     and @cites_the_first_announced(employee, announcements, policy)
     and @never_pays_less_for_work(employee)
@@ -72,6 +74,79 @@ spec fn Statement.returns_no_more_than_charged(self, employee: Employee) -> Bool
             and 0 < returned.minutes <= booking.charged_minutes - booking.already_returned_minutes
         }
     }
+}
+
+// A booking gets back exactly what it's due, under its own kind, and has no entry if that's
+// nothing.
+spec fn Statement.returns_all_that_is_due(
+  self,
+  employee: Employee,
+  announcements: [Announcement],
+  policy: Policy,
+) -> Bool {
+  every booking in employee.leave {
+    due = leave_due(booking, employee, announcements, policy)
+    (due == 0 or any returned in @leave_handed_back { returned.booking == booking.id })
+      and every returned in @leave_handed_back {
+        if returned.booking == booking.id {
+          returned.minutes == due and returned.kind == booking.kind
+        }
+      }
+  }
+}
+
+spec fn leave_due(
+  booking: Booking,
+  employee: Employee,
+  announcements: [Announcement],
+  policy: Policy,
+) -> Int {
+  if not (policy.leave.get(booking.kind) is some(terms) and terms.handed_back) { return 0 }
+  min(
+    wasted_before(booking.hours.to, booking, employee, announcements),
+    booking.charged_minutes - booking.already_returned_minutes,
+  )
+}
+
+// Leave was spent on this minute of a shift, when a closure would have excused it anyway.
+spec fn is_wasted(
+  minute: Minute,
+  booking: Booking,
+  employee: Employee,
+  announcements: [Announcement],
+) -> Bool {
+  booking.hours.has(minute)
+    and employee.shifts.any(shift => shift.has(minute))
+    and is_closed(minute, employee, announcements)
+}
+
+// Counts those minutes, one by one.
+spec fn wasted_before(
+  end: Minute,
+  booking: Booking,
+  employee: Employee,
+  announcements: [Announcement],
+) -> Int {
+  decreases Int(end) - Int(booking.hours.from)
+  claim result >= 0
+
+  if end <= booking.hours.from { return 0 }
+  earlier = wasted_before(end - 1, booking, employee, announcements)
+  if is_wasted(end - 1, booking, employee, announcements) { earlier + 1 } else { earlier }
+}
+
+// Each piece of leave handed back has the time, booking and announcement of a pay line.
+spec fn Statement.has_a_line_for_each_part(self) -> Bool {
+  every returned in @leave_handed_back {
+    every part in returned.parts {
+      any line in @pay_lines {
+        line.hours == part.hours
+          and 0 < part.minutes <= line.minutes
+          and line.booking == returned.booking
+          and line.announcement == part.announcement
+      }
+    }
+  }
 }
 
 spec fn Statement.cites_real_closures(
