@@ -6,13 +6,13 @@ import ./clock { Minute, Period }
 import ./closures {
   Announcement, Closure, has_exactly_the_closures, is_in_announced_order, names, touches, touching,
 }
-import ./leave { Refund, closed_minutes, refund }
+import ./leave { Refund, closed_minutes, has_all_of, refund }
 import ./pay { PayLine, is_nearest_cent, price }
 import ./policy { Policy }
 import ./records { Problem, Records, has_no_overlaps, has_usable_leave }
 import ./rulings { Weather, explains, is_due, is_first_closure, needs_home, weather_under }
 import ./staff { Booking, Employee, Id, Money }
-import ./timeline { Stretch, cut_shifts }
+import ./timeline { Stretch, are_in_order, cut_shifts }
 
 pub data Statement {
   employee: Id,
@@ -69,6 +69,7 @@ fn statement_for(employee: Employee, announcements: [Announcement], policy: Poli
 
   proof lines_follow_the_announcements(statement, stretches, employee, announcements, policy)
   prove statement.returns_all_that_is_due(employee, announcements, policy)
+  prove statement.returns_the_earliest_minutes()
   statement
 }
 

@@ -2,7 +2,7 @@
 import ./clock { Period }
 import ./policy { Policy }
 import ./staff { Booking, Id }
-import ./timeline { Stretch }
+import ./timeline { Stretch, are_in_order }
 
 // What goes back to the balance that one booking was charged to.
 pub data Refund { booking: Id, kind: Id, minutes: Int, parts: List<RefundPart> }
@@ -31,11 +31,31 @@ pub fn refund(booking: Booking, stretches: [Stretch], policy: Policy) -> Refund?
       }
   }
 
+  claim if are_in_order(stretches) and result is some(found) {
+    takes_the_earliest(found.parts, stretches, booking)
+  }
+
   if not policy.terms_of(booking.kind).handed_back { return none }
 
   refundable = booking.charged_minutes - booking.already_returned_minutes
   var parts = List<RefundPart>(), total = 0
-  for stretch in stretches {
+  for at, stretch in stretches {
+    invariant every part in parts {
+      any done in stretches[..at] { part.is_for(done, booking) }
+    }
+
+    invariant if total < refundable {
+      every part in parts { part.minutes == part.hours.minutes() }
+    }
+
+    invariant if total < refundable {
+      every done in stretches[..at] {
+        if closed_minutes(done, booking) > 0 { has_all_of(parts, done.hours) }
+      }
+    }
+
+    invariant if are_in_order(stretches) { takes_the_earliest(parts, stretches, booking) }
+
     announcement = stretch.ruling.announcement else continue
     if stretch.ruling.booking != booking.id or total == refundable { continue }
 
@@ -58,4 +78,26 @@ pub spec fn RefundPart.is_for(self, stretch: Stretch, booking: Booking) -> Bool 
     and 0 < @minutes <= @hours.minutes()
     and stretch.ruling.announcement == @announcement
     and stretch.ruling.booking == booking.id
+}
+
+// The parts are in order, and all of the booking's closed time before any of them is handed back.
+pub spec fn takes_the_earliest(
+  parts: [RefundPart],
+  stretches: [Stretch],
+  booking: Booking,
+) -> Bool {
+  every j in 0..parts.size {
+    every i in 0..j { parts[i].hours.to <= parts[j].hours.from }
+  }
+    and every part in parts {
+      every stretch in stretches {
+        if closed_minutes(stretch, booking) > 0 and stretch.hours.from < part.hours.from {
+          has_all_of(parts, stretch.hours)
+        }
+      }
+    }
+}
+
+pub spec fn has_all_of(parts: [RefundPart], hours: Period) -> Bool {
+  any part in parts { part.hours == hours and part.minutes == hours.minutes() }
 }

@@ -85,10 +85,7 @@ proof fn closed_stretches_add_up(
   require has_usable_leave(employee, policy) and has_no_overlaps(employee)
   require has_exactly_the_closures(closures, announcements, employee)
   require every stretch in stretches { stretch.is_sound(employee, closures, policy) }
-  require every j in 0..stretches.size {
-    every i in 0..j { stretches[i].hours.to <= stretches[j].hours.from }
-  }
-
+  require are_in_order(stretches)
   require every minute: Minute {
     stretches.any(stretch => stretch.hours.has(minute))
       == employee.shifts.any(shift => shift.has(minute))

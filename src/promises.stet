@@ -16,6 +16,7 @@ spec fn Statement.keeps_promises(
     and @returns_no_more_than_charged(employee)
     and @returns_all_that_is_due(employee, announcements, policy)
     and @has_a_line_for_each_part()
+    and @returns_the_earliest_minutes()
     and @cites_real_closures(employee, announcements)
     and @cites_the_first_announced(employee, announcements, policy)
     and @never_pays_less_for_work(employee)
@@ -146,6 +147,22 @@ spec fn Statement.has_a_line_for_each_part(self) -> Bool {
           and line.announcement == part.announcement
       }
     }
+  }
+}
+
+// No time comes back twice, and none is passed over for later time when the charge runs out.
+spec fn Statement.returns_the_earliest_minutes(self) -> Bool {
+  every returned in @leave_handed_back {
+    parts = returned.parts
+    every j in 0..parts.size {
+      every i in 0..j { parts[i].hours.to <= parts[j].hours.from }
+    }
+      and every part in parts {
+        every line in @pay_lines {
+          is_due_back = line.booking == returned.booking and line.announcement is not none
+          if is_due_back and line.hours.from < part.hours.from { has_all_of(parts, line.hours) }
+        }
+      }
   }
 }
 

@@ -14,10 +14,7 @@ pub fn cut_shifts(employee: Employee, closures: [Closure], policy: Policy) -> Li
   require every booking in employee.leave { policy.leave.has(booking.kind) }
 
   // No minute is in two stretches, and together they're exactly the shifts.
-  claim every j in 0..result.size {
-    every i in 0..j { result[i].hours.to <= result[j].hours.from }
-  }
-
+  claim are_in_order(result)
   claim every minute: Minute {
     result.any(stretch => stretch.hours.has(minute))
       == employee.shifts.any(shift => shift.has(minute))
@@ -43,6 +40,12 @@ pub fn cut_shifts(employee: Employee, closures: [Closure], policy: Policy) -> Li
   }
 
   stretches
+}
+
+pub spec fn are_in_order(stretches: [Stretch]) -> Bool {
+  every j in 0..stretches.size {
+    every i in 0..j { stretches[i].hours.to <= stretches[j].hours.from }
+  }
 }
 
 pub spec fn Stretch.is_uniform(
@@ -92,10 +95,7 @@ fn cut_shift(
   claim result.size > 0
     and result[0].hours.from == shift.from
     and result[result.size - 1].hours.to == shift.to
-  claim every j in 0..result.size {
-    every i in 0..j { result[i].hours.to <= result[j].hours.from }
-  }
-
+  claim are_in_order(result)
   claim every minute: Minute {
     result.any(stretch => stretch.hours.has(minute)) == shift.has(minute)
   }
