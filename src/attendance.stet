@@ -7,7 +7,7 @@ import ./closures {
   Announcement, Closure, has_exactly_the_closures, is_in_announced_order, names, touches, touching,
 }
 import ./leave { Refund, closed_minutes, has_all_of, refund }
-import ./pay { PayLine, is_nearest_cent, price }
+import ./pay { PayLine, fits, is_nearest_cent, price, weight_of }
 import ./policy { Policy }
 import ./records { Problem, Records, has_no_overlaps, has_usable_leave }
 import ./rulings { Weather, explains, is_due, is_first_closure, needs_home, weather_under }
@@ -36,6 +36,13 @@ pub fn settle(records: Records) -> List<Statement> {
       }
   }
 
+  // Bad records are refused, and good ones aren't, unless someone's pay could be too large.
+  claim if succeeds { records.are_good() }
+  claim if records.are_good()
+      and every employee in records.employees { has_payable_shifts(employee, records.policy) } {
+    succeeds
+  }
+
   records.check()
   records.employees.map(employee => statement_for(employee, records.announcements, records.policy))
 }
@@ -44,6 +51,7 @@ fn statement_for(employee: Employee, announcements: [Announcement], policy: Poli
   proved require has_usable_leave(employee, policy) and has_no_overlaps(employee)
   proved require announcements.all_distinct(announcement => announcement.id)
   claim if succeeds { result.keeps_promises(employee, announcements, policy) }
+  claim if has_payable_shifts(employee, policy) { succeeds }
 
   closures = touching(announcements, employee)
   stretches = cut_shifts(employee, closures, policy)
@@ -54,6 +62,7 @@ fn statement_for(employee: Employee, announcements: [Announcement], policy: Poli
     closed_stretches_add_up(booking, stretches, closures, employee, announcements, policy)
   }
 
+  proof storm_rate_bounds_the_pay(stretches, closures, employee, policy)
   priced = price(stretches, employee.hourly_wage) catch pay.TooLarge(_) {
     fail Problem.employee(employee.id, :pay_too_large)
   }

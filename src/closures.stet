@@ -79,6 +79,7 @@ pub spec fn has_exactly_the_closures(
   announcements: [Announcement],
   employee: Employee,
 ) -> Bool {
+  opaque
   every announcement in announcements {
     if touches(announcement, employee) {
       any closure in closures { closure.describes(announcement, employee) }
@@ -101,6 +102,7 @@ pub spec fn Closure.describes(self, announcement: Announcement, employee: Employ
 
 // The order is strict, so no announcement is there twice.
 pub spec fn is_in_announced_order(closures: [Closure], announcements: [Announcement]) -> Bool {
+  opaque
   every j in 0..closures.size {
     every i in 0..j {
       every earlier in announcements {

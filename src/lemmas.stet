@@ -176,3 +176,43 @@ proof fn run_adds_its_length(
     run_adds_its_length(from, to - 1, was_wasted, booking, employee, announcements)
   }
 }
+
+proof fn storm_rate_bounds_the_pay(
+  stretches: [Stretch],
+  closures: [Closure],
+  employee: Employee,
+  policy: Policy,
+) {
+  spec minutes = stretches.sum(stretch => stretch.hours.minutes())
+  spec weight = stretches.sum(stretch => weight_of(stretch))
+
+  require every stretch in stretches { stretch.is_sound(employee, closures, policy) }
+  require minutes == employee.shifts.sum(shift => shift.minutes())
+
+  claim every stretch in stretches { 0 <= stretch.ruling.rate <= policy.storm_rate }
+  claim if has_payable_shifts(employee, policy) { fits(employee.hourly_wage, weight) }
+
+  prove every stretch in stretches { 0 <= stretch.ruling.rate <= policy.storm_rate } by {
+    from = stretch.hours.from
+    prove is_due(
+      stretch.ruling.kind,
+      stretch.ruling.rate,
+      from,
+      weather_under(closures, from),
+      employee,
+      policy,
+    )
+  }
+
+  top_rate_bounds_the_weight(stretches, policy.storm_rate.units)
+}
+
+proof fn top_rate_bounds_the_weight(stretches: [Stretch], top: Int) {
+  require every stretch in stretches { stretch.ruling.rate.units <= top }
+  claim stretches.sum(stretch => weight_of(stretch))
+    <= stretches.sum(stretch => stretch.hours.minutes()) * top
+
+  if not stretches.is_empty() {
+    top_rate_bounds_the_weight(stretches[..stretches.size - 1], top)
+  }
+}

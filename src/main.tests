@@ -51,6 +51,7 @@ const mistakes: List<(Text, Text, Text)> = [
   (`"storm_rate": 2`, `"storm_rate": 0.99`, `"policy.storm_rate": must be at least 1`),
   (`"excused_rate": 1`, `"excused_rate": 1.01`, `"policy.excused_rate": must be from 0 to 1`),
   (`300`, `-1`, `"employees[0].hourly_wage": can't be negative`),
+  (`280`, `90000000000000000`, `employee jun: the pay is too large to work out`),
   (`13:30`, `08:50`, `"employees[0].worked[0].hours": must end after it starts`),
   (`13:30`, `25:00`, `must be a time such as`),
   (`: 240`, `: 240, "already_returned_minutes": 241`, `has had more returned than was charged`),

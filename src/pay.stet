@@ -39,8 +39,14 @@ pub fn price(stretches: [Stretch], wage: Wage) -> Pay {
     is_nearest_cent(result.total, wage, result.lines.sum(line => line.minutes * line.rate.units))
   }
 
+  claim if every stretch in stretches { stretch.ruling.rate >= 0 } {
+    succeeds == fits(wage, stretches.sum(stretch => weight_of(stretch)))
+  }
+
   var lines = List<PayLine>(), weight = 0, total = Money(0)
-  for stretch in stretches {
+  for at, stretch in stretches {
+    invariant weight == stretches[..at].sum(done => weight_of(done))
+
     Stretch { hours, ruling } = stretch
     added = hours.minutes().checked_mul(ruling.rate.units) else fail TooLarge {}
     weight = weight.checked_add(added) else fail TooLarge {}
@@ -73,4 +79,13 @@ pub spec fn PayLine.shows(self, stretch: Stretch) -> Bool {
 // `amount` is within half a cent of the exact pay for `weight`, and a tie goes to the employee.
 pub spec fn is_nearest_cent(amount: Money, wage: Wage, weight: Int) -> Bool {
   -300_000 < amount.units * 600_000 - wage.units * weight <= 300_000
+}
+
+pub spec fn weight_of(stretch: Stretch) -> Int {
+  stretch.hours.minutes() * stretch.ruling.rate.units
+}
+
+// Both `weight` and its pay, in rounded cents, fit in 64 bits.
+pub spec fn fits(wage: Wage, weight: Int) -> Bool {
+  weight < 1 << 63 and wage.units * weight + 300_000 < (1 << 63) * 600_000
 }

@@ -32,3 +32,15 @@ test "pay that doesn't fit is refused" {
   expect price([stretch("09:00-11:00", 1)], 90_000_000_000_000_000) fails TooLarge {}
   expect price([stretch("09:00-11:00", 900_000_000_000_000)], 1) fails TooLarge {}
 }
+
+test "lines that each fit are refused if together they don't" {
+  rate: Rate = 900_000_000_000_000
+  expect price([stretch("09:00-09:01", rate)], 0).total == 0
+  expect price([stretch("09:00-09:01", rate), stretch("09:01-09:02", rate)], 0) fails TooLarge {}
+}
+
+test "the largest pay that fits is accepted" {
+  most = Money.units(Int.max_value())
+  expect price([stretch("09:00-10:00", 1)], most).total == most
+  expect price([stretch("09:00-10:00", 1.0001)], most) fails TooLarge {}
+}

@@ -288,3 +288,11 @@ spec fn Statement.adds_up(self, employee: Employee) -> Bool {
       @pay_lines.sum(line => line.minutes * line.rate.units),
     )
 }
+
+// The pay would fit in 64 bits even if all the shifts were worked at the storm rate.
+spec fn has_payable_shifts(employee: Employee, policy: Policy) -> Bool {
+  fits(
+    employee.hourly_wage,
+    employee.shifts.sum(shift => shift.minutes()) * policy.storm_rate.units,
+  )
+}

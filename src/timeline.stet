@@ -20,6 +20,9 @@ pub fn cut_shifts(employee: Employee, closures: [Closure], policy: Policy) -> Li
       == employee.shifts.any(shift => shift.has(minute))
   }
 
+  claim result.sum(stretch => stretch.hours.minutes())
+    == employee.shifts.sum(shift => shift.minutes())
+
   // Each minute of a stretch has the ruling that it would have by itself.
   claim every stretch in result { stretch.is_uniform(employee, closures, policy) }
   claim every stretch in result { stretch.is_sound(employee, closures, policy) }
@@ -54,6 +57,7 @@ pub spec fn Stretch.is_uniform(
   closures: [Closure],
   policy: Policy,
 ) -> Bool {
+  opaque
   every minute: Minute {
     if @hours.has(minute) { ruling_at(minute, employee, closures, policy) == @ruling }
   }
@@ -66,6 +70,7 @@ pub spec fn Stretch.is_sound(
   closures: [Closure],
   policy: Policy,
 ) -> Bool {
+  opaque
   every minute in @hours.from..@hours.to {
     @ruling.suits(minute, closures)
       and @ruling.respects_work(minute, employee)
@@ -100,6 +105,7 @@ fn cut_shift(
     result.any(stretch => stretch.hours.has(minute)) == shift.has(minute)
   }
 
+  claim result.sum(stretch => stretch.hours.minutes()) == shift.minutes()
   claim every stretch in result { stretch.is_uniform(employee, closures, policy) }
   claim every stretch in result { stretch.is_sound(employee, closures, policy) }
 
