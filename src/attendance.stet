@@ -2,7 +2,7 @@
 part promises, lemmas
 
 import json { Json }
-import ./clock { Minute, Period }
+import ./clock { Minute, Period, apart_periods_fit, are_apart }
 import ./closures {
   Announcement, Closure, has_exactly_the_closures, is_in_announced_order, names, touches, touching,
 }
@@ -43,6 +43,9 @@ pub fn settle(records: Records) -> List<Statement> {
     succeeds
   }
 
+  claim never panics
+  claim terminates
+
   records.check()
   records.employees.map(employee => statement_for(employee, records.announcements, records.policy))
 }
@@ -52,6 +55,7 @@ fn statement_for(employee: Employee, announcements: [Announcement], policy: Poli
   proved require announcements.all_distinct(announcement => announcement.id)
   claim if succeeds { result.keeps_promises(employee, announcements, policy) }
   claim if has_payable_shifts(employee, policy) { succeeds }
+  claim never panics
 
   closures = touching(announcements, employee)
   stretches = cut_shifts(employee, closures, policy)
@@ -67,6 +71,7 @@ fn statement_for(employee: Employee, announcements: [Announcement], policy: Poli
     fail Problem.employee(employee.id, :pay_too_large)
   }
 
+  prove every booking in employee.leave { policy.leave.has(booking.kind) }
   statement = Statement {
     employee: employee.id,
     closures,
@@ -76,6 +81,7 @@ fn statement_for(employee: Employee, announcements: [Announcement], policy: Poli
     unscheduled_minutes: unscheduled_minutes(employee, priced.lines),
   }
 
+  proof parts_are_lines(statement, stretches, employee)
   proof lines_follow_the_announcements(statement, stretches, employee, announcements, policy)
   prove statement.returns_all_that_is_due(employee, announcements, policy)
   prove statement.returns_the_earliest_minutes()
@@ -83,6 +89,16 @@ fn statement_for(employee: Employee, announcements: [Announcement], policy: Poli
 }
 
 fn unscheduled_minutes(employee: Employee, lines: [PayLine]) -> Int {
+  proved require has_no_overlaps(employee) and are_apart(lines.map(line => line.hours))
+  proved require every line in lines { line.minutes == line.hours.minutes() }
+  claim never panics
+
+  proof apart_periods_fit(lines.map(line => line.hours))
+  proof apart_periods_fit(employee.worked.map(work => work.hours))
+  prove lines.sum(line => line.minutes)
+    == lines.map(line => line.hours).sum(hours => hours.minutes())
+  prove lines.sum(line => if line.kind is (:ordinary | :storm) { line.minutes } else { 0 })
+    <= lines.sum(line => line.minutes)
   in_shifts = lines.sum(line => if line.kind is (:ordinary | :storm) { line.minutes } else { 0 })
   employee.worked.sum(work => work.hours.minutes()) - in_shifts
 }

@@ -67,3 +67,26 @@ pub spec fn are_apart(periods: [Period]) -> Bool {
 pub fn Period.next_edge(self, after: Minute, limit: Minute) -> Minute {
   if after < @from { min(@from, limit) } else if after < @to { min(@to, limit) } else { limit }
 }
+
+// Periods that are apart can't add up to more than the calendar, so their sum can't overflow.
+pub proof fn apart_periods_fit(periods: [Period]) {
+  require are_apart(periods)
+  claim periods.sum(period => period.minutes()) <= last_minute - first_minute
+
+  in_order = periods.sorted_by(period => period.from)
+  prove are_apart(in_order)
+  ordered_periods_fit(in_order, last_minute)
+}
+
+proof fn ordered_periods_fit(periods: [Period], end: Int) {
+  require first_minute <= end and every period in periods { Int(period.to) <= end }
+  require every j in 0..periods.size {
+    every i in 0..j { periods[i].to <= periods[j].from }
+  }
+
+  claim periods.sum(period => period.minutes()) <= end - first_minute
+
+  if periods.last() is some(last) {
+    ordered_periods_fit(periods[..periods.size - 1], Int(last.from))
+  }
+}

@@ -72,6 +72,20 @@ proof fn first_closure_was_announced_first(
   }
 }
 
+proof fn parts_are_lines(statement: Statement, stretches: [Stretch], employee: Employee) {
+  require statement.pay_lines.size == stretches.size
+  require every i, line in statement.pay_lines { line.shows(stretches[i]) }
+  require every returned in statement.leave_handed_back {
+    any booking in employee.leave {
+      booking.id == returned.booking and every part in returned.parts {
+        any stretch in stretches { part.is_for(stretch, booking) }
+      }
+    }
+  }
+
+  claim statement.has_a_line_for_each_part()
+}
+
 // Adding up a booking's closed stretches gives the same as counting its minutes one by one.
 proof fn closed_stretches_add_up(
   booking: Booking,

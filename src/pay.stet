@@ -26,6 +26,8 @@ const weight_of_an_hour = 60 * 10_000
 
 // Rounds the running total and not each line, so that how the time was cut can't change the total.
 pub fn price(stretches: [Stretch], wage: Wage) -> Pay {
+  proved require every stretch in stretches { stretch.ruling.rate >= 0 }
+  claim never panics
   claim if succeeds {
     result.lines.size == stretches.size
       and every i, line in result.lines { line.shows(stretches[i]) }
@@ -35,13 +37,11 @@ pub fn price(stretches: [Stretch], wage: Wage) -> Pay {
     result.total.units == result.lines.sum(line => line.amount.units)
   }
 
-  claim if succeeds and every stretch in stretches { stretch.ruling.rate >= 0 } {
+  claim if succeeds {
     is_nearest_cent(result.total, wage, result.lines.sum(line => line.minutes * line.rate.units))
   }
 
-  claim if every stretch in stretches { stretch.ruling.rate >= 0 } {
-    succeeds == fits(wage, stretches.sum(stretch => weight_of(stretch)))
-  }
+  claim succeeds == fits(wage, stretches.sum(stretch => weight_of(stretch)))
 
   var lines = List<PayLine>(), weight = 0, total = Money(0)
   for at, stretch in stretches {

@@ -138,6 +138,7 @@ spec fn wasted_before(
 
 // Each piece of leave handed back has the time, booking and announcement of a pay line.
 spec fn Statement.has_a_line_for_each_part(self) -> Bool {
+  opaque
   every returned in @leave_handed_back {
     every part in returned.parts {
       any line in @pay_lines {

@@ -1,5 +1,5 @@
 // Cuts shifts into stretches of time that are each treated in one way.
-import ./clock { Minute, Period }
+import ./clock { Minute, Period, are_apart }
 import ./closures { Closure }
 import ./policy { Policy }
 import ./rulings {
@@ -12,6 +12,8 @@ pub data Stretch { hours: Period, ruling: Ruling }
 // The employee's shifts may come in any order, but mustn't overlap.
 pub fn cut_shifts(employee: Employee, closures: [Closure], policy: Policy) -> List<Stretch> {
   require every booking in employee.leave { policy.leave.has(booking.kind) }
+  proved require are_apart(employee.shifts)
+  claim never panics
 
   // No minute is in two stretches, and together they're exactly the shifts.
   claim are_in_order(result)
