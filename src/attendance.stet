@@ -81,6 +81,9 @@ fn statement_for(employee: Employee, announcements: [Announcement], policy: Poli
     unscheduled_minutes: unscheduled_minutes(employee, priced.lines),
   }
 
+  prove statement.leave_handed_back.all_distinct(returned => returned.booking)
+  prove statement.returns_no_more_than_charged(employee)
+  prove statement.has_each_shift_minute_once(employee)
   proof parts_are_lines(statement, stretches, employee)
   proof lines_follow_the_announcements(statement, stretches, employee, announcements, policy)
   prove statement.returns_all_that_is_due(employee, announcements, policy)

@@ -54,6 +54,10 @@ pub fn Period.has(self, minute: Minute) -> Bool {
 
 pub fn Period.overlaps(self, other: Period) -> Bool { @from < other.to and other.from < @to }
 
+pub spec fn Period.is_within_any(self, periods: [Period]) -> Bool {
+  any period in periods { period.from <= @from and @to <= period.to }
+}
+
 // No minute is in two of the periods, which may come in any order.
 pub spec fn are_apart(periods: [Period]) -> Bool {
   every j in 0..periods.size {

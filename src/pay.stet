@@ -41,6 +41,10 @@ pub fn price(stretches: [Stretch], wage: Wage) -> Pay {
     is_nearest_cent(result.total, wage, result.lines.sum(line => line.minutes * line.rate.units))
   }
 
+  claim if succeeds {
+    every line in result.lines { line.is_within_a_cent(wage) }
+  }
+
   claim succeeds == fits(wage, stretches.sum(stretch => weight_of(stretch)))
 
   var lines = List<PayLine>(), weight = 0, total = Money(0)
@@ -79,6 +83,12 @@ pub spec fn PayLine.shows(self, stretch: Stretch) -> Bool {
 // `amount` is within half a cent of the exact pay for `weight`, and a tie goes to the employee.
 pub spec fn is_nearest_cent(amount: Money, wage: Wage, weight: Int) -> Bool {
   -300_000 < amount.units * 600_000 - wage.units * weight <= 300_000
+}
+
+// No line's pay is moved to another line, beyond the rounding.
+pub spec fn PayLine.is_within_a_cent(self, wage: Wage) -> Bool {
+  @amount >= 0
+    and -600_000 < @amount.units * 600_000 - wage.units * @minutes * @rate.units < 600_000
 }
 
 pub spec fn weight_of(stretch: Stretch) -> Int {

@@ -13,6 +13,7 @@ spec fn Statement.keeps_promises(
     and is_in_announced_order(@closures, announcements)
     and @is_never_absent_when_closed(employee, announcements)
     and @has_each_shift_minute_once(employee)
+    and every line in @pay_lines { line.hours.is_within_any(employee.shifts) }
     and @returns_no_more_than_charged(employee)
     and @returns_all_that_is_due(employee, announcements, policy)
     and @has_a_line_for_each_part()
@@ -48,6 +49,7 @@ spec fn Statement.is_never_absent_when_closed(
   employee: Employee,
   announcements: [Announcement],
 ) -> Bool {
+  opaque
   every line in @pay_lines {
     every minute in line.hours.from..line.hours.to {
       if is_closed(minute, employee, announcements) { line.kind is not :absent }
@@ -56,6 +58,7 @@ spec fn Statement.is_never_absent_when_closed(
 }
 
 spec fn Statement.has_each_shift_minute_once(self, employee: Employee) -> Bool {
+  opaque
   every j in 0..@pay_lines.size {
     every i in 0..j { @pay_lines[i].hours.to <= @pay_lines[j].hours.from }
   }
@@ -67,6 +70,7 @@ spec fn Statement.has_each_shift_minute_once(self, employee: Employee) -> Bool {
 }
 
 spec fn Statement.returns_no_more_than_charged(self, employee: Employee) -> Bool {
+  opaque
   @leave_handed_back.all_distinct(returned => returned.booking)
     and every returned in @leave_handed_back {
       returned.minutes == returned.parts.sum(part => part.minutes)
@@ -85,6 +89,7 @@ spec fn Statement.returns_all_that_is_due(
   announcements: [Announcement],
   policy: Policy,
 ) -> Bool {
+  opaque
   every booking in employee.leave {
     due = leave_due(booking, employee, announcements, policy)
     (due == 0 or any returned in @leave_handed_back { returned.booking == booking.id })
@@ -153,6 +158,7 @@ spec fn Statement.has_a_line_for_each_part(self) -> Bool {
 
 // No time comes back twice, and none is passed over for later time when the charge runs out.
 spec fn Statement.returns_the_earliest_minutes(self) -> Bool {
+  opaque
   every returned in @leave_handed_back {
     parts = returned.parts
     every j in 0..parts.size {
@@ -172,6 +178,7 @@ spec fn Statement.cites_real_closures(
   employee: Employee,
   announcements: [Announcement],
 ) -> Bool {
+  opaque
   every line in @pay_lines {
     if line.announcement is some(id) {
       every minute in line.hours.from..line.hours.to {
@@ -197,6 +204,7 @@ spec fn Statement.cites_the_first_announced(
   announcements: [Announcement],
   policy: Policy,
 ) -> Bool {
+  opaque
   every line in @pay_lines {
     every minute in line.hours.from..line.hours.to {
       if line.announcement is some(id) {
@@ -234,6 +242,7 @@ spec fn applies(
 }
 
 spec fn Statement.never_pays_less_for_work(self, employee: Employee) -> Bool {
+  opaque
   every line in @pay_lines {
     every minute in line.hours.from..line.hours.to {
       if employee.worked.any(work => work.hours.has(minute)) {
@@ -260,6 +269,7 @@ spec fn Statement.pays_by_the_policy(
   announcements: [Announcement],
   policy: Policy,
 ) -> Bool {
+  opaque
   every line in @pay_lines {
     every minute in line.hours.from..line.hours.to {
       weather = weather_at(minute, employee, announcements)
@@ -270,6 +280,7 @@ spec fn Statement.pays_by_the_policy(
 
 // A line names a booking just when that booking covers its time.
 spec fn Statement.cites_booked_leave(self, employee: Employee) -> Bool {
+  opaque
   every line in @pay_lines {
     every minute in line.hours.from..line.hours.to {
       if line.booking is some(id) {
@@ -282,7 +293,9 @@ spec fn Statement.cites_booked_leave(self, employee: Employee) -> Bool {
 }
 
 spec fn Statement.adds_up(self, employee: Employee) -> Bool {
+  opaque
   @total_pay.units == @pay_lines.sum(line => line.amount.units)
+    and every line in @pay_lines { line.is_within_a_cent(employee.hourly_wage) }
     and is_nearest_cent(
       @total_pay,
       employee.hourly_wage,

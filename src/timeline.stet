@@ -25,6 +25,8 @@ pub fn cut_shifts(employee: Employee, closures: [Closure], policy: Policy) -> Li
   claim result.sum(stretch => stretch.hours.minutes())
     == employee.shifts.sum(shift => shift.minutes())
 
+  claim every stretch in result { stretch.hours.is_within_any(employee.shifts) }
+
   // Each minute of a stretch has the ruling that it would have by itself.
   claim every stretch in result { stretch.is_uniform(employee, closures, policy) }
   claim every stretch in result { stretch.is_sound(employee, closures, policy) }

@@ -46,6 +46,12 @@ test "shifts are put in order, and time outside them is left out" {
   expect cut(Employee { ..employee, shifts: [] }, []).is_empty()
 }
 
+test "two shifts that meet stay apart" {
+  employee = Employee { ..mei(), shifts: [hours("09:00-12:00"), hours("12:00-18:00")] }
+  expect cut(employee, [notice("a", "Taipei", "00:00-24:00")])
+    == ["09:00-12:00 excused a", "12:00-18:00 excused a"]
+}
+
 test "leave cuts a shift too" {
   employee = Employee { ..mei(), leave: [booking("annual", "13:00-17:00")] }
   expect cut(employee, [notice("a", "Taipei", "15:00-24:00")])
