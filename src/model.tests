@@ -3,19 +3,35 @@
 import ./attendance { Statement, settle }
 import ./clock { Minute, Period }
 import ./closures { Announcement }
-import ./policy { Policy, RemoteWork }
+import ./policy { Policy, Rate, RemoteWork }
 import ./records { Records }
-import ./samples { area, mei, records_of, usual_policy }
+import ./samples { area, district, usual_policy }
 import ./staff { Booking, Employee, Money, Site, Work }
 
-// The places of Mei's that each area holds, worked out by hand.
-table Where   | text: Str          | has_home: Bool | has_any: Bool {
-  home_city   | "Keelung"          | true           | true
-  home        | "Keelung/Qidu"     | true           | true
-  route       | "New Taipei/Xizhi" | false          | true
-  office_city | "Taipei"           | false          | true
-  office      | "Taipei/Xinyi"     | false          | true
-  elsewhere   | "Taipei/Beitou"    | false          | false
+table County | text: Str {
+  keelung    | "Keelung"
+  new_taipei | "New Taipei"
+  taipei     | "Taipei"
+}
+
+// Two of the districts share a name, and some share a county.
+table Spot      | county: County | district: Str {
+  qidu          | :keelung       | "Qidu"
+  keelung_xinyi | :keelung       | "Xinyi"
+  xizhi         | :new_taipei    | "Xizhi"
+  nangang       | :taipei        | "Nangang"
+  taipei_xinyi  | :taipei        | "Xinyi"
+}
+
+type Where = all_of(County) | only(Spot)
+
+fn Spot.text(self) -> Text { "{@county.text}/{@district}" }
+
+fn Where.text(self) -> Text {
+  match self {
+    :all_of(county) => county.text
+    :only(spot) => spot.text()
+  }
 }
 
 table LeaveKind | percent: Int | is_handed_back: Bool {
@@ -25,25 +41,44 @@ table LeaveKind | percent: Int | is_handed_back: Bool {
 }
 
 type Small = Int where 0 <= it <= 12
+type Percent = Int where 0 <= it <= 100
 type Cents = Int where 0 <= it <= 100_000
 
 // A period that starts `gap` minutes after the one before it ends.
 data Step { gap: Small, extra: Small }
 
-data Notice { announced: Small, place: Where, start: Step, extra: Small }
+data Notice { announced: Small, area: Where, more_areas: List<Where>, start: Step, extra: Small }
 data Leave { step: Step, kind: LeaveKind, left: Small, returned: Small }
 
-data World {
+data Person {
   wage: Cents,
-  remote_work: RemoteWork,
-  notices: List<Notice>,
+  home: Spot,
+  office: Spot,
+  route: List<Spot>,
   shifts: List<Step>,
   worked: List<(Step, Site)>,
   leave: List<Leave>,
 }
 
-const storm_percent = 167
-const excused_percent = 80
+type Colleagues = List<Person> where it.size <= 3
+
+// There's always one person, so that no run is empty.
+data World {
+  storm_premium: Percent,
+  excused_percent: Percent,
+  remote_work: RemoteWork,
+  notices: List<Notice>,
+  first: Person,
+  others: Colleagues,
+}
+
+fn World.people(self) -> List<Person> { [@first] + @others }
+
+fn Notice.areas(self) -> List<Where> { [@area] + @more_areas }
+
+fn Notice.closes(self, spot: Spot) -> Bool {
+  @areas().has(:all_of(spot.county)) or @areas().has(:only(spot))
+}
 
 fn periods(steps: [Step]) -> List<Period> {
   var found = List<Period>(), end = Minute(0)
@@ -61,17 +96,8 @@ fn Notice.hours(self) -> Period {
   Period { from, to: from + Minute(2 * @extra + 1) }
 }
 
-fn World.records(self) -> Records {
-  var announcements = List<Announcement>(), worked = List<Work>(), leave = List<Booking>()
-  for i, notice in @notices {
-    announcements.push(Announcement {
-      id: "a{i.zero_pad(4)}",
-      announced: Minute(notice.announced),
-      areas: [area(notice.place.text)],
-      hours: notice.hours(),
-    })
-  }
-
+fn Person.employee(self, id: Str) -> Employee {
+  var worked = List<Work>(), leave = List<Booking>()
   for i, hours in periods(@worked.map(work => work.0)) {
     worked.push(Work { hours, site: @worked[i].1 })
   }
@@ -87,17 +113,42 @@ fn World.records(self) -> Records {
     })
   }
 
-  // Shifts and announcements go in backward, since their order mustn't matter.
-  shifts = periods(@shifts).reversed()
-  employee = Employee { ..mei(), hourly_wage: Money.units(@wage), shifts, worked, leave }
+  // The lists go in backward, since their order mustn't matter.
+  Employee {
+    id,
+    hourly_wage: Money.units(@wage),
+    home: district(@home.text()),
+    office: district(@office.text()),
+    route: @route.map(spot => district(spot.text())),
+    shifts: periods(@shifts).reversed(),
+    worked: worked.reversed(),
+    leave: leave.reversed(),
+  }
+}
+
+fn World.records(self) -> Records {
+  var announcements = List<Announcement>(), employees = List<Employee>()
+  for i, notice in reverse @notices {
+    announcements.push(Announcement {
+      id: "a{i.zero_pad(4)}",
+      announced: Minute(notice.announced),
+      areas: notice.areas().map(closed => area(closed.text())),
+      hours: notice.hours(),
+    })
+  }
+
+  for i, person in @people() { employees.push(person.employee("e{i}")) }
+
   Records {
-    ..records_of([employee], announcements.reversed()),
+    districts: Spot.all.map(spot => district(spot.text())),
     policy: Policy {
       ..usual_policy(),
-      storm_rate: 1.67,
-      excused_rate: 0.8,
+      storm_rate: Rate.units((100 + @storm_premium) * 100),
+      excused_rate: Rate.units(@excused_percent * 100),
       remote_work: @remote_work,
     },
+    announcements,
+    employees,
   }
 }
 
@@ -108,10 +159,11 @@ fn step_at(steps: [Step], minute: Minute) -> Int? {
   periods(steps).find_where(period => period.from <= minute < period.to)
 }
 
-fn World.first_closure(self, minute: Minute, counts: fn(Where) -> Bool) -> Text? {
+fn World.first_closure(self, minute: Minute, spots: [Spot]) -> Text? {
   var first: Int? = none
   for i, notice in @notices {
-    if not counts(notice.place) or not (notice.hours().from <= minute < notice.hours().to) {
+    if not spots.any(spot => notice.closes(spot))
+        or not (notice.hours().from <= minute < notice.hours().to) {
       continue
     }
 
@@ -122,40 +174,39 @@ fn World.first_closure(self, minute: Minute, counts: fn(Where) -> Bool) -> Text?
   "a{(try first).zero_pad(4)}"
 }
 
-fn World.storm_closure(self, minute: Minute, site: Site) -> Text? {
-  if site is :office or @remote_work is :storm { return @first_closure(minute, it => it.has_any) }
-  if @remote_work is :storm_if_home_closed {
-    @first_closure(minute, it => it.has_home)
-  } else {
-    none
-  }
+fn Person.spots(self) -> List<Spot> { @route + [@home, @office] }
+
+fn World.storm_closure(self, person: Person, minute: Minute, site: Site) -> Text? {
+  if site is :office or @remote_work is :storm { return @first_closure(minute, person.spots()) }
+  if @remote_work is :storm_if_home_closed { @first_closure(minute, [person.home]) } else { none }
 }
 
-fn World.expected(self) -> Outcome {
-  var outcome = Outcome {}, percents = 0, left = @leave.map(booked => Int(booked.left))
-  for shift in periods(@shifts) {
+fn World.expected(self, person: Person) -> Outcome {
+  Person { wage, shifts, worked, leave, .. } = person
+  var outcome = Outcome {}, percents = 0, left = leave.map(booked => Int(booked.left))
+  for shift in periods(shifts) {
     for minute in shift.from..shift.to {
-      closure = @first_closure(minute, it => it.has_any)
-      work = step_at(@worked.map(it => it.0), minute)
-      booked = step_at(@leave.map(it => it.step), minute)
+      closure = @first_closure(minute, person.spots())
+      work = step_at(worked.map(it => it.0), minute)
+      booked = step_at(leave.map(it => it.step), minute)
 
       var row = ("absent", 0, closure)
-      if closure is not none { row = ("excused", excused_percent, closure) }
+      if closure is not none { row = ("excused", Int(@excused_percent), closure) }
       if booked is some(i) {
-        kind = @leave[i].kind
+        kind = leave[i].kind
         if closure is none or not kind.is_handed_back { row = ("leave", kind.percent, closure) }
       }
 
       if work is some(i) {
-        storm = @storm_closure(minute, @worked[i].1)
+        storm = @storm_closure(person, minute, worked[i].1)
         row = if storm is none {
           ("ordinary", 100, closure)
         } else {
-          ("storm", storm_percent, storm)
+          ("storm", 100 + @storm_premium, storm)
         }
       }
 
-      if booked is some(i) and @leave[i].kind.is_handed_back and left[i] > 0 and row.2 is some(id) {
+      if booked is some(i) and leave[i].kind.is_handed_back and left[i] > 0 and row.2 is some(id) {
         left[i] -= 1
         outcome.returned.push("{Int(minute)} b{i} {id}")
       }
@@ -166,7 +217,7 @@ fn World.expected(self) -> Outcome {
     }
   }
 
-  outcome.cents = (@wage * percents + 3000) / 6000
+  outcome.cents = (wage * percents + 3000) / 6000
   outcome
 }
 
@@ -179,7 +230,8 @@ fn outcome_of(statement: Statement) -> Outcome {
     }
   }
 
-  for refund in statement.leave_handed_back {
+  // Refunds come in the order of their bookings, which went in backward.
+  for refund in reverse statement.leave_handed_back {
     for part in refund.parts {
       for i in 0..part.minutes {
         outcome.returned.push("{Int(part.hours.from) + i} {refund.booking} {part.announcement}")
@@ -191,29 +243,44 @@ fn outcome_of(statement: Statement) -> Outcome {
 }
 
 test "settle agrees with the model, minute by minute" (world: World) {
-  expect outcome_of(settle(world.records())[0]) == world.expected()
+  expect settle(world.records()).map(statement => outcome_of(statement))
+    == world.people().map(person => world.expected(person))
 }
 
 test "a second announcement of the same closure changes nobody's pay or leave" (world: World) {
-  once = settle(world.records())[0]
-  twice = settle(World { ..world, notices: world.notices + world.notices }.records())[0]
-  expect twice.pay_lines == once.pay_lines and twice.leave_handed_back == once.leave_handed_back
+  twice = settle(World { ..world, notices: world.notices + world.notices }.records())
+  for i, once in settle(world.records()) {
+    expect twice[i].pay_lines == once.pay_lines
+    expect twice[i].leave_handed_back == once.leave_handed_back
+  }
+}
+
+test "nobody's statement depends on their colleagues" (world: World) {
+  records = world.records()
+  for i, statement in settle(records) {
+    expect settle(Records { ..records, employees: [records.employees[i]] }) == [statement]
+  }
 }
 
 test "each line is within a cent of its exact pay, and never negative" (world: World) {
-  for line in settle(world.records())[0].pay_lines {
-    exact = world.wage * line.minutes * line.rate.units
-    expect line.amount >= 0 and (line.amount.units * 600_000 - exact).abs() < 600_000
+  for i, statement in settle(world.records()) {
+    for line in statement.pay_lines {
+      exact = world.people()[i].wage * line.minutes * line.rate.units
+      expect line.amount >= 0 and (line.amount.units * 600_000 - exact).abs() < 600_000
+    }
   }
 }
 
 test "work outside shifts is counted" (world: World) {
-  var outside = 0
-  for period in periods(world.worked.map(it => it.0)) {
-    for minute in period.from..period.to {
-      if step_at(world.shifts, minute) is none { outside += 1 }
+  statements = settle(world.records())
+  for i, person in world.people() {
+    var outside = 0
+    for period in periods(person.worked.map(it => it.0)) {
+      for minute in period.from..period.to {
+        if step_at(person.shifts, minute) is none { outside += 1 }
+      }
     }
-  }
 
-  expect settle(world.records())[0].unscheduled_minutes == outside
+    expect statements[i].unscheduled_minutes == outside
+  }
 }
