@@ -63,7 +63,7 @@ data Person {
 type Colleagues = List<Person> where it.size <= 3
 
 // There's always one person, so that no run is empty.
-data World {
+pub type World {
   storm_premium: Percent,
   excused_percent: Percent,
   remote_work: RemoteWork,
@@ -126,7 +126,7 @@ fn Person.employee(self, id: Str) -> Employee {
   }
 }
 
-fn World.records(self) -> Records {
+pub fn World.records(self) -> Records {
   var announcements = List<Announcement>(), employees = List<Employee>()
   for i, notice in reverse @notices {
     announcements.push(Announcement {
