@@ -2,6 +2,7 @@
 import tasks
 import server/scenarios { CommandResult, run_command, start_command }
 import ./attendance { Statement }
+import ./model { World }
 
 const example_bytes: [u8] = embed "../examples/storm.json"
 const example_tables: [u8] = embed "../examples/storm.txt"
@@ -30,6 +31,17 @@ test "the example's statements are printed as JSON" with scenarios {
   })
 }
 
+test "the command prints what the library returns, for any firm" (world: World) with scenarios {
+  supplied = world.records()
+  statements = settle(supplied)
+  with_tool(() => {
+    ran = run_command("", input: json.encode(supplied))
+    expect ran.exit_code == 0 and json.decode_strict<List<Statement>>(ran.stdout) == statements
+    expect run_command("--table", input: json.encode(supplied))
+      == CommandResult { stdout: report.tables(statements) }
+  })
+}
+
 test "--table prints the same statements for a person" with scenarios {
   with_tool(() => {
     expect run_command("--table storm.json")
@@ -50,6 +62,21 @@ const mistakes: List<(Text, Text, Text)> = [
   (`"route": [],`, "", `"employees[1].route": is needed`),
   (`"storm_rate": 2`, `"storm_rate": 0.99`, `"policy.storm_rate": must be at least 1`),
   (`"excused_rate": 1`, `"excused_rate": 1.01`, `"policy.excused_rate": must be from 0 to 1`),
+  (`"excused_rate": 1`, `"excused_rate": -0.01`, `"policy.excused_rate": must be from 0 to 1`),
+  (`"rate": 0.5`, `"rate": 1.01`, `must be from 0 to 1`),
+  (`"storm_rate": 2`, `"storm_rate": 1.33333`, `must have at most 4 digits after the point`),
+  (
+    `"route": [],`,
+    `"route": ["Keelung/Qidu"], "route": [],`,
+    `"employees[1].route": appears twice`,
+  ),
+  (`"Taipei/Nangang"]`, `"Taipei/Nankang"]`, `employee mei: taipei/nankang isn't in the list`),
+  (`: 240`, `: -1`, `"employees[1].leave[0].charged_minutes": can't be negative`),
+  (
+    `: 240`,
+    `: 240, "already_returned_minutes": -1`,
+    `already_returned_minutes": can't be negative`,
+  ),
   (`300`, `-1`, `"employees[0].hourly_wage": can't be negative`),
   (`280`, `90000000000000000`, `employee jun: the pay is too large to work out`),
   (`13:30`, `08:50`, `"employees[0].worked[0].hours": must end after it starts`),
