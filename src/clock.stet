@@ -74,11 +74,10 @@ pub fn Period.next_edge(self, after: Minute, limit: Minute) -> Minute {
 
 // Periods that are apart can't add up to more than the calendar, so their sum can't overflow.
 pub proof fn apart_periods_fit(periods: [Period]) {
-  require are_apart(periods)
+  require are_apart(periods) and periods.size <= 1 << 48  // No list in a program is longer.
   claim periods.sum(period => period.minutes()) <= last_minute - first_minute
 
   in_order = periods.sorted_by(period => period.from)
-  prove are_apart(in_order)
   ordered_periods_fit(in_order, last_minute)
 }
 

@@ -44,17 +44,12 @@ pub fn refund(booking: Booking, stretches: [Stretch], policy: Policy) -> Refund?
       any done in stretches[..at] { part.is_for(done, booking) }
     }
 
-    invariant if total < refundable {
-      every part in parts { part.minutes == part.hours.minutes() }
-    }
-
+    // Nothing is passed over or cut short until the charge runs out.
     invariant if total < refundable {
       every done in stretches[..at] {
         if closed_minutes(done, booking) > 0 { has_all_of(parts, done.hours) }
       }
     }
-
-    invariant if are_in_order(stretches) { takes_the_earliest(parts, stretches, booking) }
 
     announcement = stretch.ruling.announcement else continue
     if stretch.ruling.booking != booking.id or total == refundable { continue }

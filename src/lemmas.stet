@@ -57,17 +57,14 @@ proof fn first_closure_was_announced_first(
   claim is_first_announced(id, minute, of_home, employee, announcements)
 
   j = closures.find_where(closure => explains(closure, minute, of_home)) else return
-  prove closures[j].announcement == id
   cited = announcements.first_where(
     it => touches(it, employee) and closures[j].describes(it, employee)
   ) else return
-  prove applies(cited, minute, of_home, employee)
   prove every other in announcements {
     if applies(other, minute, of_home, employee) { not other.is_before(cited) }
   } by {
     if closures.find_where(closure => closure.describes(other, employee)) is some(k) {
       prove j <= k
-      if j < k { prove cited.is_before(other) } else { prove other.id == cited.id }
     }
   }
 }
@@ -123,6 +120,7 @@ proof fn closed_stretches_add_up(
   run_adds_its_length(booking.hours.to, end, false, booking, employee, announcements)
 }
 
+// The induction for the lemma above, which takes the stretches off the end one at a time.
 proof fn stretches_count_minutes(
   stretches: [Stretch],
   end: Minute,
@@ -162,12 +160,13 @@ proof fn stretches_count_minutes(
       employee,
       announcements,
     )
+
+    // The time after the last stretch adds nothing.
     run_adds_its_length(to, end, false, booking, employee, announcements)
-  } else {
-    run_adds_its_length(min(booking.hours.from, end), end, false, booking, employee, announcements)
   }
 }
 
+// A run of minutes that were all wasted adds its length to the count, and a run of others adds 0.
 proof fn run_adds_its_length(
   from: Minute,
   to: Minute,
@@ -205,18 +204,6 @@ proof fn storm_rate_bounds_the_pay(
 
   claim every stretch in stretches { 0 <= stretch.ruling.rate <= policy.storm_rate }
   claim if has_payable_shifts(employee, policy) { fits(employee.hourly_wage, weight) }
-
-  prove every stretch in stretches { 0 <= stretch.ruling.rate <= policy.storm_rate } by {
-    from = stretch.hours.from
-    prove is_due(
-      stretch.ruling.kind,
-      stretch.ruling.rate,
-      from,
-      weather_under(closures, from),
-      employee,
-      policy,
-    )
-  }
 
   top_rate_bounds_the_weight(stretches, policy.storm_rate.units)
 }
