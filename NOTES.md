@@ -40,6 +40,9 @@
 - When a charge runs out, the earliest closed minutes are the ones handed back. Later ones are still
   excused.
 - A statement lists every closure of the person's places, even one that misses their shifts.
+- Leave handed back is listed in the order that the bookings were given.
 - A pay line never runs across two shifts, even if they meet.
 - Booking ids need only be unique for one employee. Ids and kinds of leave are compared exactly.
+- A rate with more than four decimal places, or a wage with more than two, is refused and not rounded.
+- A field that's given twice is refused.
 - Pay that doesn't fit in 64 bits of cents, or of minutes times ten-thousandths of the rate, is refused.

@@ -59,18 +59,37 @@ total is rounded to the cent, half up, so two like lines can differ by a cent.
 These are proved of every statement that `settle` returns (src/promises.stet):
 - Nobody is marked absent for time when their home, route or office was under a closure.
 - Each employee has one statement, and each minute of their shifts is in exactly one pay line. No
-  other minute is in any.
+  other minute is in any, and no line runs across two shifts.
+- It lists each closure of the person's places once, in the order announced, and no others.
+- Each line has the kind and the rate that the table above and the policy give, remote work included.
+  Time that was worked has a rate of at least 1, and other time a rate of at most 1.
+- A line names the booking that covers it, if any. If its time was closed, it names an announcement
+  that closed one of the person's places for all of that time. That's the first announced, or the first
+  to close their home where remote work earns extra only for that.
 - The leave handed back for a booking is never more than its charge, less what was already returned.
-- Each excused line, storm-rate line and piece of leave handed back names an announcement that closed
-  one of that person's places for all of its time.
-- Time that was worked has a rate of at least 1, and other time a rate of at most 1.
+- Up to that limit, each closed minute of shift in a booking comes back once, earliest first, with its
+  pay line's announcement. Nothing comes back for a kind of leave that the policy keeps.
 - The pay lines add up to the total, which is the exact pay for their minutes and rates, to the
-  nearest cent.
+  nearest cent. Each line is within a cent of its own exact pay.
 
-The rest is only tested. A minute-by-minute model checks which rate and which announcement each minute
-gets, including for remote work, and that all the leave that's due comes back. Examples check the
-reading of times and place names, that good records are accepted and bad ones refused, and the
-command's output. Overlapping shifts, work and leave are looked for at run time.
+These are proved of `settle` itself (src/attendance.stet, and `are_good` in src/records.stet):
+- It refuses records with an unlisted place, a repeated id, an unknown kind of leave, or an overlap
+  among one person's shifts, periods of work or bookings.
+- It accepts all other records, so long as each person's shifts could be paid at the storm rate
+  without going past 64 bits.
+- It always ends and never panics, given enough memory.
+
+The proofs begin with records that have been read, and end with the statements. The limits on single
+values, such as a rate's range or a period that ends after it starts, are checked at run time as each
+is read. These are only tested:
+- Reading JSON, times and place names, including which spellings count as the same place.
+- Which mistake a refusal names, and its words.
+- `unscheduled_minutes`.
+- The command's JSON, tables and exit codes. The JSON and the tables are read back for generated
+  firms, and compared with the statements.
+
+A minute-by-minute model (src/model.tests) also checks the pay and leave of generated firms of up to
+four people, with their own routes and with several areas to an announcement.
 
 A year for 300 people takes about a second. The time grows with the square of one person's records,
 so ten years in one run take about 0.15 s a person.

@@ -1,5 +1,5 @@
-// The rules of NOTES.md, stated about a finished statement and the records that it came from.
-// `settle` claims them all. None of this runs.
+// The rules of NOTES.md and README.md, stated about a finished statement and the records that it
+// came from. `settle` claims them all. None of this runs.
 part of attendance
 
 spec fn Statement.keeps_promises(
