@@ -29,6 +29,12 @@ test "no more comes back than was charged" {
   expect refund_of(Booking { ..booking("annual", "09:00-18:00"), charged_minutes: 0 }) is none
 }
 
+test "the time handed back ends where the charge runs out" {
+  booked = Booking { ..booking("annual", "09:00-18:00"), already_returned_minutes: 390 }
+  expect refund_of(booked) is some(found)
+    and found.parts.map(part => part.hours) == [hours("09:00-11:00"), hours("11:00-11:30")]
+}
+
 test "what an earlier run handed back counts against the charge" {
   booked = booking("annual", "09:00-18:00")
   expect refund_of(Booking { ..booked, already_returned_minutes: 500 })?.minutes == 40
