@@ -69,8 +69,9 @@ pub spec fn closed_minutes(stretch: Stretch, booking: Booking) -> Int {
 }
 
 pub spec fn RefundPart.is_for(self, stretch: Stretch, booking: Booking) -> Bool {
-  @hours == stretch.hours
-    and 0 < @minutes <= @hours.minutes()
+  @hours.from == stretch.hours.from
+    and @hours.to <= stretch.hours.to
+    and @minutes == @hours.minutes()
     and stretch.ruling.announcement == @announcement
     and stretch.ruling.booking == booking.id
 }

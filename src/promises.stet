@@ -69,11 +69,13 @@ spec fn Statement.has_each_shift_minute_once(self, employee: Employee) -> Bool {
     }
 }
 
+// The limit holds whether a reader goes by the counts of minutes or by the periods.
 spec fn Statement.returns_no_more_than_charged(self, employee: Employee) -> Bool {
   opaque
   @leave_handed_back.all_distinct(returned => returned.booking)
     and every returned in @leave_handed_back {
       returned.minutes == returned.parts.sum(part => part.minutes)
+        and every part in returned.parts { part.minutes == part.hours.minutes() }
         and any booking in employee.leave {
           booking.id == returned.booking
             and 0 < returned.minutes <= booking.charged_minutes - booking.already_returned_minutes
@@ -141,14 +143,15 @@ spec fn wasted_before(
   if is_wasted(end - 1, booking, employee, announcements) { earlier + 1 } else { earlier }
 }
 
-// Each piece of leave handed back has the time, booking and announcement of a pay line.
+// Each piece of leave handed back is a pay line's time or the start of it, and has that line's
+// booking and announcement.
 spec fn Statement.has_a_line_for_each_part(self) -> Bool {
   opaque
   every returned in @leave_handed_back {
     every part in returned.parts {
       any line in @pay_lines {
-        line.hours == part.hours
-          and 0 < part.minutes <= line.minutes
+        part.hours.from == line.hours.from
+          and part.hours.to <= line.hours.to
           and line.booking == returned.booking
           and line.announcement == part.announcement
       }
