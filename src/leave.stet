@@ -1,5 +1,5 @@
 // Works out the leave to hand back.
-import ./clock { Period }
+import ./clock { Minute, Period }
 import ./policy { Policy }
 import ./staff { Booking, Id }
 import ./timeline { Stretch, are_in_order }
@@ -7,7 +7,7 @@ import ./timeline { Stretch, are_in_order }
 // What goes back to the balance that one booking was charged to.
 pub data Refund { booking: Id, kind: Id, minutes: Int, parts: List<RefundPart> }
 
-// `minutes` is less than the length of `hours` if the charge ran out there.
+// Closed time that's handed back. `minutes` is the length of `hours`.
 pub data RefundPart { hours: Period, minutes: Int, announcement: Id }
 
 // Hands back a minute for each minute of shift that was both booked and closed, earliest first,
@@ -55,7 +55,8 @@ pub fn refund(booking: Booking, stretches: [Stretch], policy: Policy) -> Refund?
     if stretch.ruling.booking != booking.id or total == refundable { continue }
 
     minutes = min(stretch.hours.minutes(), refundable - total)
-    parts.push(RefundPart { hours: stretch.hours, minutes, announcement })
+    hours = Period { from: stretch.hours.from, to: Minute(Int(stretch.hours.from) + minutes) }
+    parts.push(RefundPart { hours, minutes, announcement })
     total += minutes
   }
 

@@ -22,7 +22,7 @@ test "a refund in several parts shows each part's own minutes" {
   printed = tables(settle(records_of([Employee { ..mei(), leave }], announcements)))
   expect rows_under("Leave handed back", printed) == [
     "mei 2027-08-10 09:00 2027-08-10 11:00 120 annual a annual",
-    "mei 2027-08-10 11:00 2027-08-10 14:00 30 annual b annual",
+    "mei 2027-08-10 11:00 2027-08-10 11:30 30 annual b annual",
     "mei 2027-08-10 14:00 2027-08-10 15:00 60 sick b sick",
   ]
 }
