@@ -2,20 +2,21 @@
 Works out who is excused and who earns extra when Taiwan's local governments close work for a typhoon,
 district by district and sometimes in the middle of a shift. It's a library, with a small command.
 
-    stet build
-    tmp/main --table examples/storm.json    # tables to read, as in examples/storm.txt
-    tmp/main < examples/storm.json          # the same, as JSON
+    stet build src/typhoon/main.stet -o tmp/typhoon
+    tmp/typhoon --table examples/storm.json    # tables to read, as in examples/storm.txt
+    tmp/typhoon < examples/storm.json          # the same, as JSON
 
 Each employee gets a statement: the closures that touch them, their pay lines and total, and the
 leave to hand back, with the announcement behind each. The command exits with 1 if it refuses the
 records, 2 if it can't read them or an option is wrong, and 3 if its output was lost.
 
-From Stet, call `settle` in src/attendance.stet. It uses no files or clock.
+To use the library in another Stet project, run `stet add THIS_FOLDER typhoon/attendance` there.
+[attendance.stet](attendance.stet) has `settle` and the types that it takes and returns. It uses no
+files or clock.
 
 ```stet
 import json
-import ./attendance { settle }
-import ./records { Records }
+import typhoon/attendance { Records, settle }
 
 fn print_totals(input: Str) {
   for statement in settle(json.decode_strict<Records>(input)) {
@@ -72,7 +73,7 @@ These are proved of every statement that `settle` returns (src/promises.stet):
 - The pay lines add up to the total, which is the exact pay for their minutes and rates, to the
   nearest cent. Each line is within a cent of its own exact pay.
 
-These are proved of `settle` itself (src/attendance.stet, and `are_good` in src/records.stet):
+These are proved of `settle` itself (attendance.stet, and `are_good` in src/records.stet):
 - It refuses records with an unlisted place, a repeated id, an unknown kind of leave, or an overlap
   among one person's shifts, periods of work or bookings.
 - It accepts all other records, so long as each person's shifts could be paid at the storm rate

@@ -27,7 +27,7 @@ pub fn refund(booking: Booking, stretches: [Stretch], policy: Policy) -> Refund?
       and found.minutes == owed
       and found.minutes == found.parts.sum(part => part.minutes)
       and every part in found.parts {
-        any stretch in stretches { part.is_for(stretch, booking) }
+        any stretch in stretches { is_part_for(part, stretch, booking) }
       }
   }
 
@@ -41,7 +41,7 @@ pub fn refund(booking: Booking, stretches: [Stretch], policy: Policy) -> Refund?
   var parts = List<RefundPart>(), total = 0
   for at, stretch in stretches {
     invariant every part in parts {
-      any done in stretches[..at] { part.is_for(done, booking) }
+      any done in stretches[..at] { is_part_for(part, done, booking) }
     }
 
     // Nothing is passed over or cut short until the charge runs out.
@@ -69,11 +69,11 @@ pub spec fn closed_minutes(stretch: Stretch, booking: Booking) -> Int {
   if is_closed and stretch.ruling.booking == booking.id { stretch.hours.minutes() } else { 0 }
 }
 
-pub spec fn RefundPart.is_for(self, stretch: Stretch, booking: Booking) -> Bool {
-  @hours.from == stretch.hours.from
-    and @hours.to <= stretch.hours.to
-    and @minutes == @hours.minutes()
-    and stretch.ruling.announcement == @announcement
+pub spec fn is_part_for(part: RefundPart, stretch: Stretch, booking: Booking) -> Bool {
+  part.hours.from == stretch.hours.from
+    and part.hours.to <= stretch.hours.to
+    and part.minutes == part.hours.minutes()
+    and stretch.ruling.announcement == part.announcement
     and stretch.ruling.booking == booking.id
 }
 

@@ -1,6 +1,6 @@
 // Gets from what the other modules claim, which is about closures and stretches, to the promises,
 // which are about the firm's own records.
-part of attendance
+part of statements
 
 proof fn lines_follow_the_announcements(
   statement: Statement,
@@ -14,7 +14,7 @@ proof fn lines_follow_the_announcements(
   require is_in_announced_order(statement.closures, announcements)
   require every stretch in stretches { stretch.is_sound(employee, statement.closures, policy) }
   require statement.pay_lines.size == stretches.size
-  require every i, line in statement.pay_lines { line.shows(stretches[i]) }
+  require every i, line in statement.pay_lines { is_line_for(line, stretches[i]) }
   require statement.has_a_line_for_each_part()
   claim statement.is_never_absent_when_closed(employee, announcements)
   claim statement.cites_real_closures(employee, announcements)
@@ -71,11 +71,11 @@ proof fn first_closure_was_announced_first(
 
 proof fn parts_are_lines(statement: Statement, stretches: [Stretch], employee: Employee) {
   require statement.pay_lines.size == stretches.size
-  require every i, line in statement.pay_lines { line.shows(stretches[i]) }
+  require every i, line in statement.pay_lines { is_line_for(line, stretches[i]) }
   require every returned in statement.leave_handed_back {
     any booking in employee.leave {
       booking.id == returned.booking and every part in returned.parts {
-        any stretch in stretches { part.is_for(stretch, booking) }
+        any stretch in stretches { is_part_for(part, stretch, booking) }
       }
     }
   }

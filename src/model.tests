@@ -1,6 +1,6 @@
 // Compares `settle` with a model that goes minute by minute and shares no rule with it. The world
 // is small, so that closures, shifts, work and leave often overlap or just meet.
-import ./attendance { Statement, settle }
+import ../attendance { Statement, settle }
 import ./clock { Minute, Period }
 import ./closures { Announcement }
 import ./policy { Policy, Rate, RemoteWork }

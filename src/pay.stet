@@ -30,7 +30,7 @@ pub fn price(stretches: [Stretch], wage: Wage) -> Pay {
   claim never panics
   claim if succeeds {
     result.lines.size == stretches.size
-      and every i, line in result.lines { line.shows(stretches[i]) }
+      and every i, line in result.lines { is_line_for(line, stretches[i]) }
   }
 
   claim if succeeds {
@@ -71,13 +71,13 @@ pub fn price(stretches: [Stretch], wage: Wage) -> Pay {
   Pay { lines, total }
 }
 
-pub spec fn PayLine.shows(self, stretch: Stretch) -> Bool {
-  @hours == stretch.hours
-    and @minutes == Int(@hours.to) - Int(@hours.from)
-    and @kind == stretch.ruling.kind
-    and @rate == stretch.ruling.rate
-    and @announcement == stretch.ruling.announcement
-    and @booking == stretch.ruling.booking
+pub spec fn is_line_for(line: PayLine, stretch: Stretch) -> Bool {
+  line.hours == stretch.hours
+    and line.minutes == Int(line.hours.to) - Int(line.hours.from)
+    and line.kind == stretch.ruling.kind
+    and line.rate == stretch.ruling.rate
+    and line.announcement == stretch.ruling.announcement
+    and line.booking == stretch.ruling.booking
 }
 
 // `amount` is within half a cent of the exact pay for `weight`, and a tie goes to the employee.

@@ -1,8 +1,8 @@
 // The rules of NOTES.md and README.md, stated about a finished statement and the records that it
 // came from. `settle` claims them all. None of this runs.
-part of attendance
+part of statements
 
-spec fn Statement.keeps_promises(
+pub spec fn Statement.keeps_promises(
   self,
   employee: Employee,
   announcements: [Announcement],
@@ -307,7 +307,7 @@ spec fn Statement.adds_up(self, employee: Employee) -> Bool {
 }
 
 // The pay would fit in 64 bits even if all the shifts were worked at the storm rate.
-spec fn has_payable_shifts(employee: Employee, policy: Policy) -> Bool {
+pub spec fn has_payable_shifts(employee: Employee, policy: Policy) -> Bool {
   fits(
     employee.hourly_wage,
     employee.shifts.sum(shift => shift.minutes()) * policy.storm_rate.units,

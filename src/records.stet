@@ -52,7 +52,7 @@ fn Fault.message(self) -> Text {
 }
 
 // Fails with the first mistake.
-pub fn Records.check(self) {
+pub fn Records.check(self) fails Problem {
   claim succeeds == @are_good()
 
   if first_repeat(@announcements.map(announcement => announcement.id)) is some(id) {

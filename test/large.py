@@ -1,7 +1,7 @@
 #!/usr/bin/env python3
 """Runs a large firm's year through the built program, and checks each person's totals.
 
-To try other sizes by hand: PROGRAM=tmp/main test/large.py EMPLOYEES DAYS
+To try other sizes by hand: PROGRAM=tmp/typhoon test/large.py EMPLOYEES DAYS
 """
 import datetime
 import json

@@ -1,5 +1,5 @@
 #!/bin/sh
-# Tests the output and exit codes of the built program, $PROGRAM. It runs in an empty folder.
+# Tests the output and exit codes of the built program, $PROGRAM.
 set -eu
 
 # Runs a command, saves what it prints in the files out and err, and checks its exit code.
@@ -18,7 +18,10 @@ expect_text() {
   grep -qF -- "$2" "$1" || { echo "expected '$2' in $1, but got: $(cat "$1")"; exit 1; }
 }
 
-example="$(dirname "$0")/../examples/storm.json"
+example="$(cd "$(dirname "$0")/.." && pwd)/examples/storm.json"
+folder=$(mktemp -d)
+trap 'rm -rf "$folder"' EXIT
+cd "$folder"
 
 expect_exit 0 "$PROGRAM" "$example"
 expect_text out '"total_pay": 2850.00'

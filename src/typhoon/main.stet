@@ -1,10 +1,9 @@
 // The command that drives the library: typhoon [--table] [FILE]
+import attendance { Records, settle }
 import cli
 import io
 import json
 import system
-import ./attendance { settle }
-import ./records { Records }
 import ./report
 
 // Works out pay and leave to hand back for shifts under typhoon closures.

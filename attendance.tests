@@ -1,6 +1,4 @@
-import ./clock { Period }
-import ./samples { at, booking, district, hours, mei, notice, records_of, work }
-import ./staff { Work }
+import ./src/samples { at, booking, district, hours, mei, notice, records_of, work }
 
 fn lines_of(statement: Statement) -> List<Text> {
   statement.pay_lines.map(line => "{line.minutes} {line.kind.name} {line.amount}")

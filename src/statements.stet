@@ -1,4 +1,4 @@
-// The library's entry point: `settle` turns the firm's records into a statement for each employee.
+// Works out one employee's statement.
 part promises, lemmas
 
 import json { Json }
@@ -6,10 +6,10 @@ import ./clock { Minute, Period, apart_periods_fit, are_apart }
 import ./closures {
   Announcement, Closure, has_exactly_the_closures, is_in_announced_order, names, touches, touching,
 }
-import ./leave { Refund, closed_minutes, has_all_of, refund }
-import ./pay { PayLine, fits, is_nearest_cent, price, weight_of }
+import ./leave { Refund, closed_minutes, has_all_of, is_part_for, refund }
+import ./pay { PayLine, fits, is_line_for, is_nearest_cent, price, weight_of }
 import ./policy { Policy }
-import ./records { Problem, Records, has_no_overlaps, has_usable_leave }
+import ./records { Problem, has_no_overlaps, has_usable_leave }
 import ./rulings { Weather, explains, is_due, is_first_closure, needs_home, weather_under }
 import ./staff { Booking, Employee, Id, Money }
 import ./timeline { Stretch, are_in_order, cut_shifts }
@@ -26,31 +26,11 @@ pub data Statement {
 
 pub Statement is Json
 
-// Returns the statements in the order of `records.employees`, or fails with a Problem.
-pub fn settle(records: Records) -> List<Statement> {
-  claim if succeeds {
-    result.size == records.employees.size
-      and result.all_distinct(statement => statement.employee)
-      and every i, statement in result {
-        statement.keeps_promises(records.employees[i], records.announcements, records.policy)
-      }
-  }
-
-  // Bad records are refused, and good ones aren't, unless someone's pay could be too large.
-  claim if succeeds { records.are_good() }
-  claim if records.are_good()
-      and every employee in records.employees { has_payable_shifts(employee, records.policy) } {
-    succeeds
-  }
-
-  claim never panics
-  claim terminates
-
-  records.check()
-  records.employees.map(employee => statement_for(employee, records.announcements, records.policy))
-}
-
-fn statement_for(employee: Employee, announcements: [Announcement], policy: Policy) -> Statement {
+pub fn statement_for(
+  employee: Employee,
+  announcements: [Announcement],
+  policy: Policy,
+) -> Statement {
   proved require has_usable_leave(employee, policy) and has_no_overlaps(employee)
   proved require announcements.all_distinct(announcement => announcement.id)
   claim if succeeds { result.keeps_promises(employee, announcements, policy) }

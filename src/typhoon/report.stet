@@ -1,6 +1,6 @@
 // Lays statements out as tables for a person to read.
+import attendance { Statement }
 import unicode { Align }
-import ./attendance { Statement }
 
 type Row = List<Text>
 

@@ -1,7 +1,7 @@
-import ./attendance { settle }
-import ./model { World }
-import ./samples { booking, mei, notice, records_of }
-import ./staff { Booking, Employee }
+import attendance { settle }
+import ../model { World }
+import ../samples { booking, mei, notice, records_of }
+import ../staff { Booking, Employee }
 
 // The rows that are printed under a title, each with its cells one space apart.
 fn rows_under(title: Str, printed: Str) -> List<Text> {

@@ -1,11 +1,11 @@
 // These tests run the real main on a simulated machine.
+import attendance { Statement }
 import tasks
 import server/scenarios { CommandResult, run_command, start_command }
-import ./attendance { Statement }
-import ./model { World }
+import ../model { World }
 
-const example_bytes: [u8] = embed "../examples/storm.json"
-const example_tables: [u8] = embed "../examples/storm.txt"
+const example_bytes: [u8] = embed "../../examples/storm.json"
+const example_tables: [u8] = embed "../../examples/storm.txt"
 
 fn example() -> Text { example_bytes.utf8() else panic("the example is UTF-8") }
 
