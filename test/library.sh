@@ -22,3 +22,16 @@ END
 
 stet run > totals
 printf 'mei 2850.00\njun 2100.00\n' | diff - totals
+
+# Checks that the compiler refuses a user's expression, with the given error.
+expect_error() {
+  printf 'import typhoon/attendance\n\nfn main() { _ = attendance.%s }\n' "$2" > src/main.stet
+  if stet check > verdict 2>&1 || ! grep -qF "error: $1" verdict; then
+    echo "$2: expected the error $1, but got: $(cat verdict)"
+    exit 1
+  fi
+}
+
+# A place that's built from raw text would match none of those that were read.
+expect_error type-mismatch 'Area.county("Taipei")'
+expect_error private-field 'District { county: "Taipei", name: "Xinyi" }'
