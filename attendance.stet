@@ -38,6 +38,7 @@ pub type Fault = records.Fault
 // The values in both.
 pub type Minute = clock.Minute
 pub type Period = clock.Period
+pub type County = places.County
 pub type District = places.District
 pub type Area = places.Area
 pub type Areas = closures.Areas

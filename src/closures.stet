@@ -17,7 +17,8 @@ pub data Closure { announcement: Id, hours: Period, places: List<Place> }
 // The next two functions say what the claims mean by "under a closure", apart from the code.
 pub spec fn names(announcement: Announcement, place: District) -> Bool {
   any area in announcement.areas {
-    (area is :county(county) and county == place.county) or (area is :district(it) and it == place)
+    (area is :county(county) and county.name == place.county)
+      or (area is :district(it) and it == place)
   }
 }
 

@@ -8,12 +8,16 @@ type Name = Text
 // repeat: Taichung has a Da'an too.
 pub type District { pub readonly county: Name, pub readonly name: Name }
 
-// What an announcement closes: a whole county or city, as in "Taipei", or one district.
-pub type Area = county(Name) | district(District)
+// A county or city. Only this module can build one, so no name skips `read_name`.
+pub type County { pub readonly name: Name }
+
+// What an announcement closes: a whole county or city, as in "Taipei", or one district. Make one
+// with `Area.read`.
+pub type Area = county(County) | district(District)
 
 pub fn Area.covers(self, place: District) -> Bool {
   match self {
-    :county(county) => county == place.county
+    :county(county) => county.name == place.county
     :district(district) => district == place
   }
 }
@@ -40,7 +44,7 @@ pub District is FromText {
 pub Area is Shown {
   fn text(self) -> Text {
     match self {
-      :county(county) => county
+      :county(county) => county.name
       :district(district) => "{district}"
     }
   }
@@ -50,6 +54,7 @@ pub Area is FromText {
   misfit = "must be a county such as Taipei, or a district such as Taipei/Xinyi"
 
   fn read(text: Str) -> Area? {
-    if text.has('/') { :district(try District.read(text)) } else { :county(try read_name(text)) }
+    if text.has('/') { return :district(try District.read(text)) }
+    :county(County { name: try read_name(text) })
   }
 }

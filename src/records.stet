@@ -94,7 +94,7 @@ spec fn Records.has_good_record_of(self, employee: Employee) -> Bool {
 
 spec fn is_listed(area: Area, districts: [District]) -> Bool {
   match area {
-    :county(county) => any district in districts { district.county == county }
+    :county(county) => any district in districts { district.county == county.name }
     :district(district) => districts.has(district)
   }
 }
