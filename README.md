@@ -54,7 +54,9 @@ total is rounded to the cent, half up, so two like lines can differ by a cent.
   they `worked` and any `leave`. To leave out an unpaid break, give a shift for each side of it. One
   person's shifts can't overlap, nor can their periods of work, or their bookings.
 - **A booking** of leave has its `charged_minutes`. Nothing is remembered between runs, so if an earlier
-  run handed some back, give that as `already_returned_minutes`.
+  run handed some back for *other* shifts, give that as `already_returned_minutes`. It only lowers the
+  limit. If you run the same shifts again, as after a closure is extended, the new statement replaces
+  the old one, for both pay and leave: don't add the two.
 
 ## What's proved, and what's tested
 These are proved of every statement that `settle` returns (src/promises.stet):
@@ -90,7 +92,8 @@ is read. These are only tested:
   firms, and compared with the statements.
 
 A minute-by-minute model (src/model.tests) also checks the pay and leave of generated firms of up to
-four people, with their own routes and with several areas to an announcement.
+four people, with their own routes and with several areas to an announcement. It's also tested that
+two pay periods hand back the same leave as one.
 
 A year for 300 people takes about a second. The time grows with the square of one person's records,
 so ten years in one run take about 0.15 s a person.

@@ -262,6 +262,23 @@ test "nobody's statement depends on their colleagues" (world: World) {
   }
 }
 
+fn handed_back(records: Records, employee: Employee, booking: Booking) -> Int {
+  refunds = settle(Records { ..records, employees: [employee] })[0].leave_handed_back
+  refunds.filter(refund => refund.booking == booking.id).sum(refund => refund.minutes)
+}
+
+test "two pay periods hand back the same leave as one" (world: World, payday: Small) {
+  records = world.records()
+  whole = records.employees[0]
+  first = Employee { ..whole, shifts: whole.shifts.filter(shift => Int(shift.from) <= payday) }
+  var second = Employee { ..whole, shifts: whole.shifts.filter(shift => Int(shift.from) > payday) }
+  for i, booking in whole.leave {
+    earlier = handed_back(records, first, booking)
+    second.leave[i].already_returned_minutes += earlier
+    expect earlier + handed_back(records, second, booking) == handed_back(records, whole, booking)
+  }
+}
+
 test "each line is within a cent of its exact pay, and never negative" (world: World) {
   for i, statement in settle(world.records()) {
     for line in statement.pay_lines {
