@@ -20,6 +20,19 @@
 7. **Should paid leave be handed back if excused time pays less than the leave did?** It is, and the
    time is then paid at the excused rate, so the employee keeps the leave but earns less that day. A
    firm that doesn't want this can set `handed_back` to false for that kind.
+8. **Should the library have Taiwan's official list of districts?** It has none, and trusts the
+   firm's. If that has both `Keelung/Anle` and `Keelung City/Qidu`, a closure of `Keelung` misses
+   someone in Qidu, who is then absent. A built-in list would refuse that, but would dictate the
+   spellings. Dropping "City" and "County" won't do, since Hsinchu and Chiayi each have both.
+9. **Should storm work outside a shift earn anything here?** It doesn't, since the spec only cuts
+   shifts. It's counted in `unscheduled_minutes` with other overtime, and names no announcement. It
+   could have storm-rate lines of its own. Until then, give a call-out as a shift.
+10. **Should a second run of the same shifts give only what changed?** It gives the whole statement
+    again, since `already_returned_minutes` doesn't say which minutes came back. To give the
+    difference, it would need the earlier statement.
+11. **Will one run cover many years?** It's assumed to cover a pay period, or at most a few years,
+    since the time grows with the square of one person's records. Indexing them by time would avoid
+    that, at the cost of more code and proof.
 
 ## Rules that must always hold
 1. Nobody is marked absent for time when their home, route or office was under a closure.
@@ -37,8 +50,8 @@
   was announced first. Leave handed back cites the same announcement as that time's pay line.
 - A pay line cites a closure or a booking that covers it even if that didn't change the pay.
 - Work during booked leave is paid as work. The leave still only comes back for closed time.
-- When a charge runs out, the earliest closed minutes are the ones handed back. Later ones are still
-  excused.
+- When a charge runs out, the earliest closed minutes are the ones handed back, and the last period
+  that's shown ends there. Later ones are still excused.
 - A statement lists every closure of the person's places, even one that misses their shifts.
 - Leave handed back is listed in the order that the bookings were given.
 - A pay line never runs across two shifts, even if they meet.

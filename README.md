@@ -8,7 +8,8 @@ district by district and sometimes in the middle of a shift. It's a library, wit
 
 Each employee gets a statement: the closures that touch them, their pay lines and total, and the
 leave to hand back, with the announcement behind each. The command exits with 1 if it refuses the
-records, 2 if it can't read them or an option is wrong, and 3 if its output was lost.
+records, 2 if it can't read them or an option is wrong, and 3 if its output was lost. A closed pipe,
+as after `| head`, ends it quietly with 141.
 
 To use the library in another Stet project, run `stet add THIS_FOLDER typhoon/attendance` there.
 [attendance.stet](attendance.stet) has `settle` and the types that it takes and returns. It uses no
@@ -44,7 +45,8 @@ total is rounded to the cent, half up, so two like lines can differ by a cent.
 `2027-08-10 09:00`, and a day may end at `24:00`. A period includes its `from` and not its `to`.
 
 - **`districts`** lists every district that the rest names, as `County/District`, so that a typo is
-  refused and doesn't make someone absent. Case is ignored, and 臺 is the same as 台.
+  refused and doesn't make someone absent. Case is ignored, and 臺 is the same as 台. The list itself
+  is trusted, so spell each place in it one way: `Keelung` and `Keelung City` are two counties.
 - **`policy`** gives rates as multiples of the hourly wage: `storm_rate` is at least 1, and
   `excused_rate` is from 0 to 1. `remote_work` is `ordinary`, `storm_if_home_closed` or `storm`. `leave`
   gives each kind's `rate`, from 0 to 1. With `"handed_back": false`, that kind runs on through a closure.
@@ -70,6 +72,7 @@ These are proved of every statement that `settle` returns (src/promises.stet):
   that closed one of the person's places for all of that time. That's the first announced, or the first
   to close their home where remote work earns extra only for that.
 - The leave handed back for a booking is never more than its charge, less what was already returned.
+  Each period that's handed back is exactly as long as its minutes, so the limit holds of those too.
 - Up to that limit, each closed minute of shift in a booking comes back once, earliest first, with its
   pay line's announcement. Nothing comes back for a kind of leave that the policy keeps.
 - The pay lines add up to the total, which is the exact pay for their minutes and rates, to the
@@ -96,4 +99,4 @@ four people, with their own routes and with several areas to an announcement. It
 two pay periods hand back the same leave as one.
 
 A year for 300 people takes about a second. The time grows with the square of one person's records,
-so ten years in one run take about 0.15 s a person.
+so ten years in one run take about 0.15 s a person, and forty about 2.3 s.
